@@ -1,0 +1,26 @@
+// A loose fruit or vegetable, as a supervisor enters it. A form shows the message that follows each
+// `where`.
+import fields
+import unicode
+
+pub type ItemName = Text
+  where not unicode.trim(it).is_empty() and it.char_count() <= 60,
+    "Enter a name of up to 60 characters."
+
+// A code is text, since 0411 and 411 are different keys to press.
+pub type Code = Text
+  where 1 <= it.size <= max_code_size and it.bytes.all(byte => byte.is_digit()),
+    "Enter a code of 1 to 8 digits."
+
+pub const max_code_size = 8
+
+pub type WeeklySales = Int where 0 <= it <= 1_000_000, "Enter a whole number from 0 to 1,000,000."
+
+// An item on the store's list.
+pub data Listed { key id: Text, name: ItemName, code: Code, weekly_sales: WeeklySales }
+
+pub Listed is fields.Fields
+
+expect Code.of("0411") is not none and Code.of("94011") is not none
+expect Code.of(each("", "40 11", "-411", "4.11", "٤٠١١", "123456789")) is none
+expect ItemName.of(each("", " ", "\u{a0}")) is none
