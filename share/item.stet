@@ -3,6 +3,11 @@
 import fields
 import unicode
 
+pub const max_code_size = 8
+
+// Every screen works with the whole list. There are about 1,500 standard produce codes in all.
+pub const max_items = 2_000
+
 pub type ItemName = Text
   where not unicode.trim(it).is_empty() and it.char_count() <= 60,
     "Enter a name of up to 60 characters."
@@ -12,14 +17,19 @@ pub type Code = Text
   where 1 <= it.size <= max_code_size and it.bytes.all(byte => byte.is_digit()),
     "Enter a code of 1 to 8 digits."
 
-pub const max_code_size = 8
-
 pub type WeeklySales = Int where 0 <= it <= 1_000_000, "Enter a whole number from 0 to 1,000,000."
+
+// What a supervisor types in for an item.
+pub data Details { name: ItemName, code: Code, weekly_sales: WeeklySales }
 
 // An item on the store's list.
 pub data Listed { key id: Text, name: ItemName, code: Code, weekly_sales: WeeklySales }
 
 pub Listed is fields.Fields
+
+pub fn Listed.details(self) -> Details {
+  Details { name: @name, code: @code, weekly_sales: @weekly_sales }
+}
 
 expect Code.of("0411") is not none and Code.of("94011") is not none
 expect Code.of(each("", "40 11", "-411", "4.11", "٤٠١١", "123456789")) is none

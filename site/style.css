@@ -13,3 +13,8 @@
 .sign-in-again > .row { order: -1 }
 .sign-in-again::backdrop { background: var(--background) }
 fieldset[name=code] { display: contents }
+
+.item-label { display: inline-flex; align-items: center; gap: 0.5em; font-weight: 500 }
+.picture::before { content: attr(data-picture); font-size: 1.2em; line-height: 1 }
+.code { font-family: ui-monospace, "DejaVu Sans Mono", monospace }
+.field-pair { display: grid; grid-template-columns: 1fr 1fr; gap: 1rem }

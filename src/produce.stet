@@ -1,7 +1,8 @@
-// The store's produce list. Everyone who is signed in may read it.
+// The store's produce list. Everyone who is signed in may read it, and supervisors change it.
+import calls { Edit, Seen }
 import unicode
-import server/backend { User }
-import ../share/item { Listed }
+import server/backend { Staff, Tx, User }
+import ../share/item { Details, ItemName, Listed, max_items }
 import ./state { Item, State }
 
 fn listed(id: Str, saved: Item) -> Listed {
@@ -16,3 +17,45 @@ pub fn by_sales(db: State) -> List<Listed> {
 }
 
 export query list(_user: User, db: State) -> List<Listed> { by_sales(db) }
+
+export mutation add(_: Staff, edit db: State, edit tx: Tx, details: Details) {
+  if db.items.size() >= max_items {
+    fail calls.invalid("The list is full. Remove an item that you no longer sell.")
+  }
+
+  _ = save(edit db, tx.new_id(), details)
+}
+
+export mutation update(_: Staff, edit db: State, id: Text, change: Edit<Details>) -> Details {
+  saved = db.items.get(id) else fail calls.not_found("Someone has removed that item.")
+  save(edit db, id, change.over(listed(id, saved).details()))
+}
+
+export mutation remove(_: Staff, edit db: State, seen: Seen<Listed>) {
+  id = seen.value.id
+  saved = db.items.get(id) else return
+  seen.check_unchanged(listed(id, saved))
+  db.items.remove(id)
+}
+
+// Returns the item as it was saved. The indexes would refuse a clash too, but couldn't say which
+// item it's with.
+fn save(edit db: State, id: Str, details: Details) -> Details {
+  item = to_item(details)
+  if db.items.find(it => it.name, unicode.name_key(item.name)) is some((other_id, other))
+      and other_id != id {
+    fail calls.invalid("{other.name} is already on the list.", field: "name")
+  }
+
+  if db.items.find(it => it.code, item.code) is some((other_id, other)) and other_id != id {
+    fail calls.invalid("{item.code} is already the code for {other.name}.", field: "code")
+  }
+
+  db.items.put(id, item)
+  listed(id, item).details()
+}
+
+fn to_item(details: Details) -> Item {
+  name = ItemName.of("{unicode.trim(details.name)}") else panic("a name isn't blank")
+  Item { name, code: details.code, weekly_sales: details.weekly_sales }
+}

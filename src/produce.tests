@@ -1,11 +1,153 @@
-import test_tabs { css }
-import server/scenarios { anonymous }
-import ./account { joined, signed_in }
+import tasks
+import test_tabs { BrowserTab, css }
+import server/scenarios { TestClient, anonymous, wait }
+import ./account { joined }
 import ./main { play }
+import ./people { invited }
+
+// Returns Sue, a supervisor, who has entered four items that sell 1,000 a week in all. They're
+// entered in no order, so that a list which isn't sorted is noticed.
+pub fn open_store() -> TestClient {
+  sue = invited("sue", :supervisor).0
+  sue.send(Server.produce.add(Details { name: "Limes", code: "4048", weekly_sales: 150 }))
+  sue.send(Server.produce.add(Details { name: "Bananas", code: "4011", weekly_sales: 500 }))
+  sue.send(Server.produce.add(Details { name: "Garlic", code: "4608", weekly_sales: 50 }))
+  sue.send(Server.produce.add(Details { name: "Avocados", code: "4046", weekly_sales: 300 }))
+  sue
+}
+
+pub fn item_named(client: TestClient, name: Str) -> Listed {
+  copy (client.send(Server.produce.list()).first_where(it => it.name == name)
+    else panic("not listed"))
+}
+
+pub fn change_item(supervisor: TestClient, name: Str, change: fn(edit Details)) {
+  item = item_named(supervisor, name)
+  var details = item.details()
+  change(edit details)
+  _ = supervisor.send(Server.produce.update(item.id, Edit.of(item.details(), details)))
+}
+
+// Returns the texts in one column of the screen's table, counting from 1.
+pub fn column(tab: BrowserTab, number: Int) -> List<Text> {
+  tab.texts(css("tbody tr > :nth-child({number})"))
+}
+
+fn fill_in(tab: BrowserTab, name: Str, code: Str, weekly_sales: Str) {
+  tab.type("Name", name)
+  tab.type("Code", code)
+  tab.type("Sold a week", weekly_sales)
+}
 
 test "a new store has no produce, and a visitor can't read the list" with scenarios, test_tabs {
   play(() => {
-    expect signed_in("admin").open_tab("/produce").is_visible("No produce yet")
+    expect invited("sue", :supervisor).0.open_tab("/produce").is_visible("No produce yet")
     expect anonymous().send(Server.produce.list()) fails e and e.kind is :signed_out
+  })
+}
+
+test "the list has the best sellers first, with each one's share" with scenarios, test_tabs {
+  play(() => {
+    tab = open_store().open_tab("/produce")
+    expect tab.is_visible("4 items, 1,000 sold a week")
+    expect column(tab, 1) == ["Bananas", "Avocados", "Limes", "Garlic"]
+    expect column(tab, 2) == ["4011", "4046", "4048", "4608"]
+    expect column(tab, 3) == ["500", "300", "150", "50"]
+    expect column(tab, 4) == ["50%", "30%", "15%", "5%"]
+  })
+}
+
+test "a supervisor adds, edits and removes an item" with scenarios, test_tabs {
+  play(() => {
+    tab = open_store().open_tab("/produce")
+    tab.click("Add an item")
+    fill_in(tab, " Kale ", "0627", "200")
+    tab.click("Add")
+    expect tab.is_visible("Added Kale.") and tab.value("Name") == "" and tab.is_focused("Name")
+    tab.click("Done")
+    expect column(tab, 2) == ["4011", "4046", "0627", "4048", "4608"]
+
+    tab.click("Edit Kale")
+    fill_in(tab, "Curly kale", "4627", "0")
+    expect tab.is_visible("Cashiers who know 0627 will have to learn the new code.")
+    tab.click("Save")
+    expect column(tab, 1).last() == "Curly kale" and column(tab, 2).last() == "4627"
+
+    tab.click("Remove Limes")
+    tab.click("Remove")
+    expect column(tab, 1) == ["Bananas", "Avocados", "Garlic", "Curly kale"]
+  })
+}
+
+test "a mistake in an item is explained, and nothing is saved" with scenarios, test_tabs {
+  play(() => {
+    sue = open_store()
+    tab = sue.open_tab("/produce")
+    tab.click("Add an item")
+    for (name, code, weekly_sales, reason) in [
+      ("Kale", "4011", "5", "4011 is already the code for Bananas."),
+      (" bananas", "4627", "5", "Bananas is already on the list."),
+      ("Kale", "46x7", "5", "Enter a code of 1 to 8 digits."),
+      ("Kale", "4627", "-5", "Enter a whole number from 0 to 1,000,000."),
+    ] {
+      fill_in(tab, name, code, weekly_sales)
+      tab.click("Add")
+      expect tab.is_visible(reason)
+    }
+
+    expect sue.send(Server.produce.list()).size == 4
+  })
+}
+
+test "an item is added once, whatever the network does" with scenarios, test_tabs {
+  play(() => {
+    sue = open_store()
+    tab = sue.open_tab("/produce")
+    tab.click("Add an item")
+    fill_in(tab, "Kale", "4627", "20")
+    tab.set_network(each(:lost_request(1), :lost_reply(1)))
+    tab.click("Add")
+    wait(45s)
+    expect sue.send(Server.produce.list()).size == 5 and tab.value("Name") == ""
+  })
+}
+
+test "a screen that's out of date can't overwrite or remove an item" with scenarios {
+  play(() => {
+    sue = open_store()
+    seen = item_named(sue, "Limes")
+    change_item(sue, "Limes", it => { it.code = "4305" })
+    change = Edit.of(seen.details(), Details { ..seen.details(), weekly_sales: 1 })
+    expect sue.send(Server.produce.update(seen.id, change)) fails e
+      and e.code == "changed_elsewhere"
+    expect sue.send(Server.produce.remove(Seen.of(seen))) fails e and e.code == "changed_elsewhere"
+
+    sue.send(Server.produce.remove(Seen.of(item_named(sue, "Limes"))))
+    expect sue.send(Server.produce.update(seen.id, change)) fails e
+      and e.message == "Someone has removed that item."
+  })
+}
+
+test "of several items that are given one code at once, only one gets it" with scenarios {
+  play(() => {
+    sue = open_store()
+    replies = tasks.map_index(4, i => {
+      sue.post_call(Server.produce.add(Details { name: "Kale {i}", code: "4627", weekly_sales: 1 }))
+    })
+
+    expect replies.count(reply => reply.status() == 200) == 1
+    expect sue.send(Server.produce.list()).size == 5
+  })
+}
+
+test "a cashier can't change the list" with scenarios, test_tabs {
+  play(() => {
+    (limes, ann) = (item_named(open_store(), "Limes"), joined("ann"))
+    kale = Details { name: "Kale", code: "4627", weekly_sales: 1 }
+    expect ann.open_tab("/produce").is_visible("This screen is for supervisors.")
+    expect ann.send(Server.produce.add(kale)) fails e and e.kind is :forbidden
+    expect ann.send(Server.produce.update(limes.id, Edit.of(limes.details(), kale))) fails e
+      and e.kind is :forbidden
+    expect ann.send(Server.produce.remove(Seen.of(limes))) fails e and e.kind is :forbidden
   })
 }

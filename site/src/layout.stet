@@ -57,6 +57,20 @@ pub view Shell(children: view()) in Layout {
   </div>
 }
 
+// The server refuses a cashier's changes anyway. This keeps them from being offered any.
+pub view SupervisorShell(children: view()) in Shell {
+  live is_supervisor = await Server.account.is_supervisor()
+
+  if @is_supervisor {
+    children()
+  } else {
+    <main class="flow narrow">
+      <h1>"This screen is for supervisors."</h1>
+      <a href="/">"Go to practice"</a>
+    </main>
+  }
+}
+
 view NavLink(section: Str, children: view()) {
   <a href="/{section}" aria-current={if router.segments().first() == section { "page" }}>
     children()
