@@ -1,0 +1,106 @@
+// The rules of the drill: what's known, what that covers, and what to ask next. They're worked out
+// afresh from the answers and today's list, so a new code or a new count takes effect at once.
+import ../share/item { Code, Listed }
+
+// How many prompts an item sits out. Asked again at once, it could be typed without being learned.
+const rest = 2
+
+// An item, and one cashier's answers for it.
+pub data Card {
+  item: Listed,
+  answers: List<Code?> = [],  // The newest is first, and "I don't know" is none.
+  last_prompt: Size = 0,      // A cashier's prompts are numbered from 1, so 0 means never.
+}
+
+// How many of the latest answers match the current code, up to the two that make it known.
+pub fn Card.streak(self) -> Int {
+  claim 0 <= result <= 2
+
+  if not @matches(0) { 0 } else if not @matches(1) { 1 } else { 2 }
+}
+
+fn Card.matches(self, position: Size) -> Bool {
+  position < @answers.size and @answers[position] == @item.code
+}
+
+pub fn Card.is_known(self) -> Bool {
+  claim result
+    == (@answers.size >= 2 and @answers[0] == some(@item.code) and @answers[1] == some(@item.code))
+
+  @streak() == 2
+}
+
+// The coverage is `known_sales` divided by `all_sales`.
+pub data Coverage { known_sales: Int, all_sales: Int, known_items: Int, all_items: Int }
+
+pub fn coverage(cards: [Card]) -> Coverage {
+  claim result.known_sales == cards.filter(it => it.is_known()).sum(it => it.item.weekly_sales)
+  claim result.all_sales == cards.sum(it => it.item.weekly_sales)
+
+  // Nobody is said to handle more than the store sells, or all of it while they'd miss a sale.
+  claim 0 <= result.known_sales <= result.all_sales
+  claim if cards.any(it => it.item.weekly_sales > 0 and not it.is_known()) {
+    result.known_sales < result.all_sales
+  }
+
+  var covered = Coverage { known_sales: 0, all_sales: 0, known_items: 0, all_items: cards.size }
+  for card in cards {
+    covered.all_sales += card.item.weekly_sales
+    if card.is_known() {
+      covered.known_sales += card.item.weekly_sales
+      covered.known_items += 1
+    }
+  }
+
+  covered
+}
+
+fn Card.is_resting(self, answered: Size) -> Bool {
+  claim result == (@last_prompt >= 1 and @last_prompt >= answered - 1)
+
+  @last_prompt > 0 and answered - @last_prompt < rest
+}
+
+// Returns the position of the card to ask next, for a cashier who has answered this many prompts.
+// Of cards that tie, it's the first.
+pub fn next_card(cards: [Card], answered: Size) -> Size? {
+  claim (result is none) == cards.is_empty()
+  claim if result is some(next) { next < cards.size }
+
+  // Nobody spends a prompt on what they know while there's something that they don't.
+  claim if result is some(next) and cards[next].is_known() { cards.all(it => it.is_known()) }
+
+  // An unknown item is only passed over for one that sells as well, unless it has just been asked.
+  claim every card in cards {
+    if result is some(next) and not card.is_known() and not card.is_resting(answered) {
+      not cards[next].is_resting(answered)
+        and cards[next].item.weekly_sales >= card.item.weekly_sales
+    }
+  }
+
+  // Once everything is known, the item that has waited longest is reviewed.
+  claim every card in cards {
+    if result is some(next) and cards[next].is_known() {
+      cards[next].last_prompt <= card.last_prompt
+    }
+  }
+
+  if cards.is_empty() { return none }
+  var next: Size = 0
+  for position, card in cards {
+    if card.turn(answered) < cards[next].turn(answered) { next = position }
+  }
+
+  next
+}
+
+// The card whose turn is lowest is asked.
+fn Card.turn(self, answered: Size) -> (Int, Int) {
+  if @is_known() {
+    (2, @last_prompt)
+  } else if @is_resting(answered) {
+    (1, @last_prompt)
+  } else {
+    (0, -@item.weekly_sales)
+  }
+}
