@@ -1,17 +1,17 @@
 import server/access_test { Customer }
 import server/scenarios { anonymous }
 import server/two_worlds
-import ../share/item { Details }
 import ./account { joined, signed_in }
+import ./drill { type_codes }
 import ./main { play }
 import ./people { invited }
-import ./produce
+import ./produce { open_store }
 
 // This fails if a user can see or change what's another's, or use what's only for staff. It finds
 // each export by itself. What the app is meant to share is listed here.
 test "each route keeps users apart" with scenarios {
   set_time_limit(5m)
-  access_test.run(play, set_up_users, [
+  access_test.run(play_in_open_store, set_up_users, [
     :shared("/_calls/account/join"),
     :shared("/_calls/reset/*"),
     :shared("/_calls/produce/list"),
@@ -34,11 +34,36 @@ test "only staff can tell what a member's email address is" with scenarios {
   })
 }
 
+test "a cashier can't tell whether another has practiced, or how it went" with scenarios {
+  set_time_limit(5m)
+  two_worlds.run(play, worlds => {
+    (_, ann, bo) = (open_store(), joined("ann"), joined("bo"))
+    _ = type_codes(ann, ["4011", "4046", "4048"])
+    _ = type_codes(bo, ["4046"])
+    prompt = ann.send(Server.drill.current()).prompt else panic("there's produce")
+    _ = worlds.secretly(
+      owner: ann,
+      outsiders: [bo, anonymous()],
+      () => ann.post_call(Server.drill.answer(prompt, "4011")),
+    )
+    _ = bo.post_call(Server.drill.answer(prompt, "4011"))
+    _ = type_codes(bo, ["4046"])
+  })
+}
+
 // List what a lower role may use after `except`, so that a route that's added later is refused too.
 const only_for_admins = """
   /_calls/people/* except /_calls/people/list /_calls/people/invite /_calls/people/withdraw
   /_calls/people/set_disabled
   """
+
+// The produce list is the same for everyone, so it's entered once and not for each user.
+fn play_in_open_store(scene: fn()) {
+  play(() => {
+    _ = open_store()
+    scene()
+  })
+}
 
 // This is called for each of two users, on one server. If the test can't make an export work, it
 // prints a line to add here, and a release waits for that.
@@ -47,8 +72,7 @@ fn set_up_users(name: Str) -> Customer {
   expect signed_out.post("/_calls/sign_out", "").status() == 204
   ((clerk, _), (leaver, leaver_id)) =
     (invited("clerk-{name}", :supervisor), invited("left-{name}", :supervisor))
-  code = if name == access_test.names[0] { "4011" } else { "4046" }
-  admin.send(Server.produce.add(Details { name: "Fruit {code}", code, weekly_sales: 10 }))
+  _ = type_codes(user, ["4011", "4011", "4048"])
   Customer {
     people: [user],
     staff: [copy admin, copy clerk],  // They may see every user's data.

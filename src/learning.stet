@@ -104,3 +104,26 @@ fn Card.turn(self, answered: Size) -> (Int, Int) {
     (0, -@item.weekly_sales)
   }
 }
+
+// What came of an answer. `learned` is a right one that makes its item known.
+pub type Outcome = right | learned | charged_for(name: Text) | no_such_code | passed
+
+pub fn judge(cards: [Card], asked: Card, typed: Code?) -> Outcome {
+  claim (result is :right | :learned) == (typed == some(asked.item.code))
+  claim (result is :passed) == (typed is none)
+
+  // A wrong code names an item that has that code, whenever there is one.
+  claim if result is :charged_for(name) {
+    cards.any(it => typed == some(it.item.code) and it.item.name == name)
+  }
+
+  claim if result is :no_such_code { cards.all(it => typed != some(it.item.code)) }
+
+  code = typed else return :passed
+  if code == asked.item.code {
+    return if asked.streak() == 1 { :learned } else { :right }
+  }
+
+  other = cards.first_where(it => it.item.code == code) else return :no_such_code
+  :charged_for(other.item.name)
+}

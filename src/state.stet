@@ -2,9 +2,11 @@
 // synced to a log on disk before the reply is sent.
 import unicode
 import server/members
+import server/private_rows { Private }
 import server/saved_state
 import server/store
 import ../share/item { Code, ItemName, WeeklySales }
+import ./learning { Outcome }
 import ./roles { Role }
 
 // A form shows the message that follows each `where`.
@@ -22,10 +24,36 @@ pub ItemIndexes is store.Indexes<Text, Item> {
   }
 }
 
+// Whether an item is known goes by `typed` and the item's current code. `name`, `code` and
+// `outcome` are as the cashier was told them, so that an answer still makes sense after its item
+// changes.
+pub data Answer {
+  item_id: Text,
+  name: Text,
+  code: Code,
+  typed: Code?,
+  outcome: Outcome,
+  at: Moment,
+}
+
+// A cashier's id, and the number of one of their prompts.
+pub type PromptKey = (Text, Size)
+
+pub data AnswerIndexes { item: store.Index<(Text, Text)> }  // by cashier and item
+
+pub AnswerIndexes is store.Indexes<PromptKey, Private<Answer>> {
+  fn add_keys(edit self, key: PromptKey, stored: Private<Answer>) {
+    item_id = stored.read_for_index(@item).item_id
+    @item.add((key.0, item_id))
+  }
+}
+
 pub type State {
   // By user id. Show these to others, and not email addresses.
   pub names: store.Table<Text, UserName> = store.Table(),
   pub items: store.Table<Text, Item, store.InMemory, ItemIndexes> = store.Table(),  // by id
+  pub answers: store.Table<PromptKey, Private<Answer>, store.InMemory, AnswerIndexes> =
+    store.Table(),
 }
 
 pub State is store.Tables
@@ -51,7 +79,7 @@ pub State is saved_state.Stored {
   // This runs after every change, whichever mutation, job or sign-up made it. If a rule is broken,
   // nothing is saved. `stet prove` shows that no mutation breaks one that has a `proved require`.
   fn rules(before: State, after: State, edit tx: saved_state.Tx) {
-    State { names, items } = after
+    State { names, items, answers } = after
     is_supervisor = tx.role >= Role.supervisor.rank()
 
     only_own_name = names.all_changes(before.names, (member_id, _, _) => member_id == tx.user_id)
@@ -61,5 +89,18 @@ pub State is saved_state.Stored {
     kept_items =
       tx.keeps_rule("only a supervisor can change the produce list", same_items or is_supervisor)
     proved require kept_items
+
+    answers_stand = answers.all_old_rows(before.answers, _ => false)
+    kept_answers = tx.keeps_rule("an answer is never changed or removed", answers_stand)
+    proved require kept_answers
+
+    is_own_next = answers.all_changes(before.answers, (key, _, stored) => {
+      stored?.owner == tx.user_id
+        and key.0 == tx.user_id
+        and key.1 == before.answers.count_under(tx.user_id) + 1
+    })
+
+    kept_own_next = tx.keeps_rule("a cashier can only answer their own next prompt", is_own_next)
+    proved require kept_own_next
   }
 }

@@ -1,0 +1,106 @@
+// The drill: what a cashier is asked, and what comes of their answer.
+import calls
+import server/backend { Tx, User }
+import server/private_rows { Private }
+import ../share/item { Code }
+import ./access
+import ./learning { Card, Coverage, Outcome }
+import ./results
+import ./state { Answer, State }
+
+// Each cashier's prompts are numbered from 1, and each number takes one answer.
+pub data Prompt { number: Size, item_id: Text, name: Text }
+
+pub data Unlearned { key id: Text, name: Text, weekly_sales: Int, streak: Int }
+pub data ReceiptLine { key number: Size, name: Text, outcome: Outcome }
+
+// This has no codes in it, since they would give the answers away.
+pub data Drill {
+  prompt: Prompt?,  // This is none while the produce list is empty.
+  coverage: Coverage,
+  to_learn: List<Unlearned>,
+  receipt: List<ReceiptLine>,
+}
+
+// `is_repeat` says that the prompt already had an answer, which is the one that's described.
+pub data Feedback { name: Text, code: Text, typed: Text?, outcome: Outcome, is_repeat: Bool }
+
+const lines_shown = 5
+
+export query current(user: User, db: State) -> Drill {
+  reader = access.results_of(user, user.id)
+  cards = results.cards(db, reader)
+  answered = results.answered(db, reader)
+  var unknown = cards.filter(card => not card.is_known())
+  unknown.truncate(lines_shown)
+  Drill {
+    prompt: learning.next_card(cards, answered).map(next => prompt_for(cards[next], answered)),
+    coverage: learning.coverage(cards),
+    to_learn: unknown.map(unlearned),
+    receipt: results.latest(db, reader, lines_shown).map(receipt_line),
+  }
+}
+
+// `typed` is none for "I don't know".
+export mutation answer(edit db: State, edit tx: Tx, prompt: Prompt, typed: Code?) -> Feedback {
+  // Submitting one prompt twice counts once, and the first answer stands.
+  spec key = ((old tx).user_id, prompt.number)
+  claim db.answers.differs_only_at(old db.answers, key)
+  claim if (old db.answers).row(key) is not none { identical(db.answers, old db.answers) }
+  claim if succeeds { db.answers.row(key) is not none }
+
+  reader = access.own_results(tx)
+  if results.answer_to(db, reader, prompt.number) is some(first) {
+    return feedback(first, is_repeat: true)
+  }
+
+  cards = results.cards(db, reader)
+  due = check_is_due(cards, results.answered(db, reader), prompt)
+  item = cards[due].item
+  saved = Answer {
+    item_id: item.id,
+    name: item.name,
+    code: item.code,
+    typed,
+    outcome: learning.judge(cards, cards[due], typed),
+    at: tx.now,
+  }
+
+  db.answers.insert((tx.user_id, prompt.number), Private(tx.user_id, saved))
+  feedback(saved, is_repeat: false)
+}
+
+// Returns the position of the prompt's card. The server chooses what's asked, so nobody can pick
+// their own prompts, or be marked on an item that has been renamed since they read it.
+fn check_is_due(cards: [Card], answered: Size, prompt: Prompt) -> Size {
+  if learning.next_card(cards, answered) is some(due)
+      and prompt_for(cards[due], answered) == prompt {
+    return due
+  }
+
+  fail calls.invalid("The produce list has just changed, so that answer wasn't counted.")
+    .with_code("not_due")
+}
+
+fn prompt_for(card: Card, answered: Size) -> Prompt {
+  Prompt { number: answered + 1, item_id: card.item.id, name: card.item.name }
+}
+
+fn unlearned(card: Card) -> Unlearned {
+  item = card.item
+  Unlearned { id: item.id, name: item.name, weekly_sales: item.weekly_sales, streak: card.streak() }
+}
+
+fn receipt_line(it: results.Numbered) -> ReceiptLine {
+  ReceiptLine { number: it.number, name: it.answer.name, outcome: it.answer.outcome }
+}
+
+fn feedback(saved: Answer, is_repeat: Bool) -> Feedback {
+  Feedback {
+    name: saved.name,
+    code: saved.code,
+    typed: saved.typed,
+    outcome: saved.outcome,
+    is_repeat,
+  }
+}
