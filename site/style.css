@@ -3,6 +3,26 @@
 /* The build works out the page's colors from this one, a leaf green. */
 @palette { color: #2f7d32; gray: warm }
 
+:root {
+  --known: #2f7d32;
+  --halfway: #e9a825;
+  --unknown: #e2ded3;
+  --paper: #f6f1e4;
+  --mistake: #fdece7;
+  --mistake-text: #8a2410;
+}
+
+@media screen and (prefers-color-scheme: dark) {
+  :root {
+    --known: #6fbf62;
+    --halfway: #d9a441;
+    --unknown: #3d3b35;
+    --paper: #2a2822;
+    --mistake: #3d1d16;
+    --mistake-text: #ffc9ba;
+  }
+}
+
 .account-link { display: flex; align-items: center; gap: 0.5rem; color: inherit; text-decoration: none }
 .doorway { min-height: 100dvh; align-content: center }
 

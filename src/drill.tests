@@ -1,6 +1,7 @@
 import calls { Seen }
 import tasks
-import server/scenarios { TestClient, anonymous, kill, start }
+import test_tabs { BrowserTab, css }
+import server/scenarios { TestClient, anonymous, becomes_true, kill, start, wait }
 import ./account { joined }
 import ./main { play }
 import ./produce { change_item, item_named, open_store }
@@ -125,5 +126,135 @@ test "nobody can answer a prompt that they weren't given" with scenarios {
 
     expect anonymous().send(Server.drill.answer(given, "4011")) fails e and e.kind is :signed_out
     expect prompt_of(ann) == given
+  })
+}
+
+// ## Through the page
+
+fn ring_up(tab: BrowserTab, code: Str) {
+  tab.type("Code", code)
+  tab.press("enter")
+}
+
+fn asked_on(tab: BrowserTab) -> Text { tab.texts(css("#prompt")).join("") }
+
+test "a cashier learns the best sellers, and sees their coverage grow" with scenarios, test_tabs {
+  play(() => {
+    (_, tab) = (open_store(), joined("ann").open_tab("/"))
+    expect asked_on(tab) == "Bananas" and tab.is_focused("Code")
+    expect tab.is_visible("0% of produce sales you could ring up")
+    expect not tab.received_text().contains(`"4011"`)
+    for code in ["4011", "4046", "4048", "4011"] { ring_up(tab, code) }
+
+    expect tab.is_visible("Right twice running. You know Bananas!")
+    expect asked_on(tab) == "Avocados" and tab.is_focused("Code") and tab.value("Code") == ""
+    expect tab.is_visible("50% of produce sales you could ring up")
+    expect tab.is_visible("You know 1 of 4 items.")
+    expect tab.attribute(css(".bar > span"), "style")?.contains("50%") == true
+    expect tab.texts(css(".to-learn .item-label")) == ["Avocados", "Limes", "Garlic"]
+    expect tab.texts(css(".to-learn .number")) == ["30%", "15%", "5%"]
+    expect tab.count(css(".streak .done")) == 2
+    expect tab.texts(css(".receipt li span")) == ["Bananas", "Limes", "Avocados", "Bananas"]
+    expect tab.texts(css(".receipt li b")) == ["learned", "right", "right", "right"]
+  })
+}
+
+test "a miss shows what was charged for, and the right code" with scenarios, test_tabs {
+  play(() => {
+    (_, tab) = (open_store(), joined("ann").open_tab("/"))
+    ring_up(tab, "4608")
+    expect tab.is_visible("You typed 4608, so the customer would have been charged for")
+    expect tab.texts(css(".correction h2")) == ["Garlic", "Bananas"] and tab.is_visible("4011")
+
+    // A double press of Enter doesn't skip the correction, but a later press goes on.
+    tab.press("enter")
+    expect tab.is_visible("4011")
+    wait(2s)
+    tab.press("enter")
+
+    ring_up(tab, "9999")
+    expect tab.texts(css(".correction h2")) == ["No item has that code", "Avocados"]
+    wait(2s)
+    tab.click("Next item")
+    wait(2s)
+
+    tab.click("I don't know")
+    expect tab.texts(css(".correction h2")) == ["Limes"] and tab.is_visible("4048")
+    expect tab.texts(css(".receipt li b")) == ["didn't know", "no such code", "rang up Garlic"]
+  })
+}
+
+test "the keypad types a code, and a slip that isn't one doesn't count" with scenarios, test_tabs {
+  play(() => {
+    (_, ann) = (open_store(), joined("ann"))
+    tab = ann.open_tab("/")
+    ring_up(tab, each("", "4o11"))
+    expect tab.is_visible("Type the code in digits, and then press Enter.")
+    expect prompt_of(ann).number == 1
+    for key in ["Clear", "4", "0", "1", "1", "Enter"] { tab.click(key) }
+    expect tab.is_visible("Bananas: right.") and asked_on(tab) == "Avocados"
+  })
+}
+
+test "an answer counts once, whatever the network does" with scenarios, test_tabs {
+  play(() => {
+    (_, ann) = (open_store(), joined("ann"))
+    tab = ann.open_tab("/")
+    tab.set_network(each(:lost_request(1), :lost_reply(1), :repeat(5s), :late_request(3s)))
+    ring_up(tab, "4011")
+    tab.press("enter")
+    wait(45s)
+    expect prompt_of(ann).number == 2 and asked_on(tab) == "Avocados"
+    expect tab.is_visible("Bananas: right.")
+  })
+}
+
+test "an answer that couldn't be sent stays, and can be sent again" with scenarios, test_tabs {
+  play(() => {
+    (_, tab) = (open_store(), joined("ann").open_tab("/"))
+    tab.set_network(:offline)
+    ring_up(tab, "4011")
+    wait(1m)
+    expect tab.has_text(css("body"), "can't be reached") and tab.value("Code") == "4011"
+    tab.set_network(:ok)
+    tab.click("Enter")
+    expect becomes_true(30s, () => asked_on(tab) == "Avocados")
+  })
+}
+
+test "a prompt that's answered in two tabs counts once" with scenarios, test_tabs {
+  play(() => {
+    (_, ann) = (open_store(), joined("ann"))
+    (till, phone) = (ann.open_tab("/"), ann.open_tab("/", browser: "phone"))
+    phone.type("Code", "4046")
+    ring_up(till, "4011")
+    phone.click("Enter")
+    expect phone.is_visible("You had already answered that prompt, so your first answer stands.")
+    expect asked_on(phone) == "Avocados" and phone.texts(css(".receipt li b")) == ["right"]
+  })
+}
+
+test "a prompt follows new counts, but never changes under someone who is typing"
+    with scenarios, test_tabs {
+  play(() => {
+    (sue, ann) = (open_store(), joined("ann"))
+    (typing, idle) = (ann.open_tab("/"), joined("bo").open_tab("/"))
+    typing.type("Code", "4011")
+    change_item(sue, "Garlic", it => { it.weekly_sales = 900 })
+    expect becomes_true(15s, () => asked_on(idle) == "Garlic")
+    expect asked_on(typing) == "Bananas"
+    typing.click("Enter")
+    expect typing.is_visible("The produce list has just changed, so that answer wasn't counted.")
+    expect asked_on(typing) == "Garlic" and typing.value("Code") == ""
+    expect prompt_of(ann).number == 1
+  })
+}
+
+test "a cashier who comes before the produce is told to wait" with scenarios, test_tabs {
+  play(() => {
+    tab = joined("ann").open_tab("/")
+    expect tab.is_visible("There's nothing to practice yet") and not tab.is_visible("Enter produce")
+    _ = open_store()
+    expect becomes_true(15s, () => asked_on(tab) == "Bananas")
   })
 }

@@ -1,18 +1,15 @@
 // The page. Each screen is a view with an address, in one of the files that's imported here.
 import calls { CallError }
 import site
-import ./layout { Layout, Shell }
+import ./layout { Layout }
 import ./account_screen
 import ./people_screen
+import ./practice_screen
 import ./produce_screen
 import ./reset_screens
 import ./sign_in { SignInForm }
 
 const config = site.Config {}
-
-view Home() at "/" in Shell {
-  <main class="flow"><h1>"Produce Codes That Matter"</h1></main>
-}
 
 // This takes a screen's place if there's no such address, or if a query that the screen awaits is
 // refused.
@@ -23,7 +20,7 @@ view ErrorPage(error: CallError) at else in Layout {
       <SignInForm/>
     } else {
       <h1>{error.message}</h1>
-      <a href="/">"Go to the first screen"</a>
+      <a href="/">"Go to practice"</a>
     }
   </main>
 }

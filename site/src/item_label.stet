@@ -6,7 +6,7 @@ import unicode
 const pictures: List<(Text, Text)> = [
   ("tomato", "🍅"), ("yam", "🍠"), ("potato", "🥔"), ("grapefruit", "🍊"), ("banana", "🍌"),
   ("plantain", "🍌"), ("pineapple", "🍍"), ("apple", "🍎"), ("avocado", "🥑"), ("lemon", "🍋"),
-  ("lime", "🍈"), ("jalape", "🌶️"), ("chil", "🌶️"), ("pepper", "🫑"), ("orange", "🍊"),
+  ("lime", "🍋\u{200d}🟩"), ("jalape", "🌶️"), ("chil", "🌶️"), ("pepper", "🫑"), ("orange", "🍊"),
   ("mandarin", "🍊"), ("clementine", "🍊"), ("grape", "🍇"), ("watermelon", "🍉"), ("melon", "🍈"),
   ("cantaloupe", "🍈"), ("onion", "🧅"), ("shallot", "🧅"), ("pear", "🍐"), ("peach", "🍑"),
   ("nectarine", "🍑"), ("cherr", "🍒"), ("strawberr", "🍓"), ("blueberr", "🫐"), ("mango", "🥭"),

@@ -40,6 +40,7 @@ pub view Shell(children: view()) in Layout {
     <header>
       <a class="brand" href="/"><Icon name={icons.carrot}/>"Produce Codes"</a>
       <nav>
+        <NavLink section=""><Icon name={icons.calculator}/>"Practice"</NavLink>
         if @is_supervisor {
           <NavLink section="produce"><Icon name={icons.apple}/>"Produce"</NavLink>
           <NavLink section="people"><Icon name={icons.user_plus}/>"People"</NavLink>
@@ -72,7 +73,7 @@ pub view SupervisorShell(children: view()) in Shell {
 }
 
 view NavLink(section: Str, children: view()) {
-  <a href="/{section}" aria-current={if router.segments().first() == section { "page" }}>
+  <a href="/{section}" aria-current={if (router.segments().first() else "") == section { "page" }}>
     children()
   </a>
 }

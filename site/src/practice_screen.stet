@@ -1,0 +1,97 @@
+// The first screen, where anyone can practice.
+import ../../share/percent
+import ../../src/account
+import ../../src/drill { Drill, ReceiptLine }
+import ../../src/learning { Coverage }
+import ./item_label { ItemLabel }
+import ./layout { Shell }
+import ./meters { Bar, Streak }
+import ./till { Till }
+
+view PracticeScreen() at "/" in Shell {
+  live current = await Server.drill.current()
+  live is_supervisor = await Server.account.is_supervisor()
+
+  <title>"Practice"</title>
+  <main class="flow">
+    <h1 class="sr-only">"Practice"</h1>
+    if @current.prompt is some(prompt) {
+      <div class="practice">
+        <CoverageMeter coverage={@current.coverage}/>
+        <Till due={prompt}/>
+        <ToLearn current={@current}/>
+        <Receipt lines={@current.receipt}/>
+      </div>
+    } else {
+      <div class="empty">
+        <h2>"There's nothing to practice yet"</h2>
+        if @is_supervisor {
+          <p>"Enter your fruits and vegetables, and the drill will start with the best sellers."</p>
+          <a class="button primary" href="/produce">"Enter produce"</a>
+        } else {
+          <p>"The drill will start here as soon as your supervisor has entered the produce."</p>
+        }
+      </div>
+    }
+  </main>
+}
+
+view CoverageMeter(coverage: Coverage) {
+  <section class="coverage" aria-label="Your coverage">
+    if coverage.all_sales == 0 {
+      <p>"There are no sales counts yet."</p>
+    } else {
+      <p>
+        <strong>{percent.text(coverage.known_sales, coverage.all_sales)}</strong>
+        " of produce sales you could ring up"
+      </p>
+    }
+    <Bar part={coverage.known_sales} whole={coverage.all_sales}/>
+    <small>
+      "You know {coverage.known_items} of {coverage.all_items.with_noun("item", "items")}."
+    </small>
+  </section>
+}
+
+view ToLearn(current: Drill) {
+  <section class="to-learn">
+    <h2>"Best sellers to learn"</h2>
+    if current.to_learn.is_empty() {
+      <p>"You know every code. Keep going to review the ones that you haven't seen for longest."</p>
+    } else {
+      <p class="muted">"Get one right twice running, and its share is yours."</p>
+      <ol class="list">
+        for item in current.to_learn {
+          <li>
+            <div><ItemLabel name={item.name}/></div>
+            <span class="number muted">
+              {percent.text(item.weekly_sales, current.coverage.all_sales)}
+            </span>
+            <Streak streak={item.streak}/>
+          </li>
+        }
+      </ol>
+    }
+  </section>
+}
+
+view Receipt(lines: List<ReceiptLine>) {
+  <section class="receipt code">
+    <h2>"Your last answers"</h2>
+    if lines.is_empty() { <p>"Nothing rung up yet"</p> }
+    <ol>
+      for line in lines {
+        <li>
+          <span>{line.name}</span>
+          match line.outcome {
+            :right => <b class="success">"right"</b>
+            :learned => <b class="success">"learned"</b>
+            :charged_for(other) => <b class="danger">"rang up {other}"</b>
+            :no_such_code => <b class="danger">"no such code"</b>
+            :passed => <b>"didn't know"</b>
+          }
+        </li>
+      }
+    </ol>
+  </section>
+}
