@@ -6,6 +6,7 @@
 :root {
   --known: #2f7d32;
   --halfway: #e9a825;
+  --missed: #e0664a;
   --unknown: #e2ded3;
   --paper: #f6f1e4;
   --mistake: #fdece7;
@@ -16,6 +17,7 @@
   :root {
     --known: #6fbf62;
     --halfway: #d9a441;
+    --missed: #c9573d;
     --unknown: #3d3b35;
     --paper: #2a2822;
     --mistake: #3d1d16;

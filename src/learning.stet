@@ -30,6 +30,19 @@ pub fn Card.is_known(self) -> Bool {
   @streak() == 2
 }
 
+// An item is `missed` if its last answer doesn't match, as happens when its code is changed.
+pub type Standing = known | halfway | missed | untried
+
+pub fn Card.standing(self) -> Standing {
+  claim (result is :known) == @is_known()
+
+  match @streak() {
+    2 => :known
+    1 => :halfway
+    else => if @answers.is_empty() { :untried } else { :missed }
+  }
+}
+
 // The coverage is `known_sales` divided by `all_sales`.
 pub data Coverage { known_sales: Int, all_sales: Int, known_items: Int, all_items: Int }
 

@@ -4,6 +4,7 @@ import icons { Icon }
 import router
 import widgets/dialog
 import widgets/toasts
+import widgets/tooltips
 import ../../src/account
 import ./sign_in { SignInAgain }
 
@@ -17,6 +18,7 @@ pub view Layout(children: view()) {
     children()
     <dialog.ConfirmDialog/>
     <toasts.ToastList/>
+    <tooltips.Tooltips/>
   </div>
 
   // The last title wins, and the screen's may be private.
@@ -40,10 +42,13 @@ pub view Shell(children: view()) in Layout {
     <header>
       <a class="brand" href="/"><Icon name={icons.carrot}/>"Produce Codes"</a>
       <nav>
-        <NavLink section=""><Icon name={icons.calculator}/>"Practice"</NavLink>
+        <NavLink href="/" section=""><Icon name={icons.calculator}/>"Practice"</NavLink>
+        <NavLink href="/progress" section="progress">
+          <Icon name={icons.sprout}/>"My progress"
+        </NavLink>
         if @is_supervisor {
-          <NavLink section="produce"><Icon name={icons.apple}/>"Produce"</NavLink>
-          <NavLink section="people"><Icon name={icons.user_plus}/>"People"</NavLink>
+          <NavLink href="/produce" section="produce"><Icon name={icons.apple}/>"Produce"</NavLink>
+          <NavLink href="/people" section="people"><Icon name={icons.user_plus}/>"People"</NavLink>
         }
       </nav>
       <div class="row">
@@ -72,8 +77,9 @@ pub view SupervisorShell(children: view()) in Shell {
   }
 }
 
-view NavLink(section: Str, children: view()) {
-  <a href="/{section}" aria-current={if (router.segments().first() else "") == section { "page" }}>
+// `section` is the first part of the addresses for which the link is marked as current.
+view NavLink(section: Str, children: view(), ...a) {
+  <a aria-current={if (router.segments().first() else "") == section { "page" }} ...>
     children()
   </a>
 }
