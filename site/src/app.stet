@@ -9,6 +9,7 @@ import ./produce_screen
 import ./progress_screens
 import ./reset_screens
 import ./sign_in { SignInForm }
+import ./team_screen
 
 const config = site.Config {}
 

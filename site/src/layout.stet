@@ -47,6 +47,7 @@ pub view Shell(children: view()) in Layout {
           <Icon name={icons.sprout}/>"My progress"
         </NavLink>
         if @is_supervisor {
+          <NavLink href="/team" section="team"><Icon name={icons.users}/>"Team"</NavLink>
           <NavLink href="/produce" section="produce"><Icon name={icons.apple}/>"Produce"</NavLink>
           <NavLink href="/people" section="people"><Icon name={icons.user_plus}/>"People"</NavLink>
         }

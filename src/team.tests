@@ -1,0 +1,66 @@
+import test_tabs { css }
+import server/scenarios { TestClient, becomes_true }
+import ./account { joined }
+import ./drill { top_three_twice, type_codes }
+import ./main { play }
+import ./people { invited }
+import ./produce { column, open_store }
+
+// In `open_store`, Ann knows only bananas, and takes avocados for garlic. Bo knows everything but
+// garlic, and Cy hasn't started. Returns Ann.
+pub fn hire_team() -> TestClient {
+  (_, ann, bo) = (joined("cy"), joined("ann"), joined("bo"))
+  _ = type_codes(ann, ["4011", "4608", "4048", "4011"])
+  _ = type_codes(bo, top_three_twice)
+  ann
+}
+
+test "a supervisor sees each cashier's coverage, and what's worth teaching"
+    with scenarios, test_tabs {
+  play(() => {
+    (sue, _) = (open_store(), hire_team())
+    tab = sue.open_tab("/team")
+    expect tab.texts(css(".stats dd")) == ["48.3%", "1 of 3", "1"]
+    expect column(tab, 1) == ["bo", "ann", "cy"]
+    expect column(tab, 2) == ["95%", "50%", "0%"]
+    expect column(tab, 3) == ["3 of 4", "1 of 4", "0 of 4"]
+    expect column(tab, 4) == ["6", "4", "0"]
+    expect column(tab, 5)[2] == "Never"
+
+    // Two cashiers would miss 300 avocados each, which is more than one would miss of bananas.
+    expect tab.texts(css(".gaps .item-label")) == ["Avocados", "Bananas", "Limes", "Garlic"]
+    expect tab.texts(css(".gaps p")) == [
+      "30% of sales, known by 1 of 3", "Lately rung up as Garlic", "50% of sales, known by 2 of 3",
+      "15% of sales, known by 1 of 3", "5% of sales, known by 0 of 3",
+    ]
+
+    tab.click("ann")
+    expect tab.is_visible("500 of 1,000 sales a week")
+  })
+}
+
+test "the team is the cashiers who are working, and follows their answers"
+    with scenarios, test_tabs {
+  play(() => {
+    sue = open_store()
+    _ = type_codes(sue, top_three_twice)
+    sue.send(Server.people.invite("di", "di@example.com", :cashier))
+    tab = sue.open_tab("/team")
+    expect tab.is_visible("No cashiers yet")
+
+    (ann, ann_id) = invited("ann")
+    _ = type_codes(ann, top_three_twice)
+    expect becomes_true(15s, () => column(tab, 2) == ["95%"])
+    sue.send(Server.people.set_disabled(ann_id, true))
+    expect becomes_true(15s, () => tab.is_visible("No cashiers yet"))
+  })
+}
+
+test "a cashier can't see the team" with scenarios, test_tabs {
+  play(() => {
+    (_, ann) = (open_store(), hire_team())
+    expect ann.send(Server.team.overview()) fails e and e.kind is :forbidden
+    expect ann.open_tab("/").texts(css("nav a")) == ["Practice", "My progress"]
+    expect not ann.open_tab("/team").has_text(css("body"), "95%")
+  })
+}
