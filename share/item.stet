@@ -31,6 +31,11 @@ pub fn Listed.details(self) -> Details {
   Details { name: @name, code: @code, weekly_sales: @weekly_sales }
 }
 
+// The best seller comes first, and items that sell equally well are in order of name.
+pub fn sort_by_sales(edit items: List<Listed>) {
+  items.sort_by(it => (-it.weekly_sales, unicode.name_key(it.name)))
+}
+
 expect Code.of("0411") is not none and Code.of("94011") is not none
 expect Code.of(each("", "40 11", "-411", "4.11", "٤٠١١", "123456789")) is none
 expect ItemName.of(each("", " ", "\u{a0}")) is none

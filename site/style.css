@@ -40,3 +40,4 @@ fieldset[name=code] { display: contents }
 .picture::before { content: attr(data-picture); font-size: 1.2em; line-height: 1 }
 .code { font-family: ui-monospace, "DejaVu Sans Mono", monospace }
 .field-pair { display: grid; grid-template-columns: 1fr 1fr; gap: 1rem }
+.season-note { font-size: 0.9em }

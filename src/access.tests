@@ -15,6 +15,7 @@ test "each route keeps users apart" with scenarios {
     :shared("/_calls/account/join"),
     :shared("/_calls/reset/*"),
     :shared("/_calls/produce/list"),
+    :shared("/_calls/season/last_counted"),
   ])
 }
 
@@ -78,7 +79,7 @@ fn set_up_users(name: Str) -> Customer {
     staff: [copy admin, copy clerk],  // They may see every user's data.
     staff_only: [
       "/_calls/people/*", "/_calls/produce/add", "/_calls/produce/update", "/_calls/produce/remove",
-      "/_calls/team/*",
+      "/_calls/season/counts", "/_calls/season/save", "/_calls/team/*",
     ],
     refused: [(signed_out, "/_calls/account/my_name"), (clerk, only_for_admins)],
     leavers: [(leaver, admin.new_call(Server.people.set_disabled(leaver_id, true)))],

@@ -2,17 +2,16 @@
 import calls { Edit, Seen }
 import unicode
 import server/backend { Staff, Tx, User }
-import ../share/item { Details, ItemName, Listed, max_items }
+import ../share/item { Details, ItemName, Listed, max_items, sort_by_sales }
 import ./state { Item, State }
 
 fn listed(id: Str, saved: Item) -> Listed {
   Listed { id, name: saved.name, code: saved.code, weekly_sales: saved.weekly_sales }
 }
 
-// The best seller comes first, and items that sell equally well are in order of name.
 pub fn by_sales(db: State) -> List<Listed> {
   var items = db.items.all().map(row => listed(row.key(), row.value()))
-  items.sort_by(it => (-it.weekly_sales, unicode.name_key(it.name)))
+  sort_by_sales(edit items)
   items
 }
 

@@ -8,6 +8,7 @@ import ./people
 import ./produce
 import ./progress
 import ./reset
+import ./season
 import ./state { database }
 import ./team
 
@@ -26,6 +27,7 @@ pub fn add(edit router: backend.Router) {
   produce.add_routes(edit router)
   progress.add_routes(edit router)
   reset.add_routes(edit router)
+  season.add_routes(edit router)
   team.add_routes(edit router)
   backend.add_sign_out(edit router, database)
   router.background(() => account_mail.send_codes(database))

@@ -24,6 +24,11 @@ pub ItemIndexes is store.Indexes<Text, Item> {
   }
 }
 
+pub type SeasonName = Text
+  where not it.is_blank() and it.char_count() <= 40, "Name the season, in up to 40 characters."
+
+pub data Season { name: SeasonName, counted: Moment }
+
 // Whether an item is known goes by `typed` and the item's current code. `name`, `code` and
 // `outcome` are as the cashier was told them, so that an answer still makes sense after its item
 // changes.
@@ -52,6 +57,7 @@ pub type State {
   // By user id. Show these to others, and not email addresses.
   pub names: store.Table<Text, UserName> = store.Table(),
   pub items: store.Table<Text, Item, store.InMemory, ItemIndexes> = store.Table(),  // by id
+  pub season: Season? = none,
   pub answers: store.Table<PromptKey, Private<Answer>, store.InMemory, AnswerIndexes> =
     store.Table(),
 }
@@ -79,13 +85,13 @@ pub State is saved_state.Stored {
   // This runs after every change, whichever mutation, job or sign-up made it. If a rule is broken,
   // nothing is saved. `stet prove` shows that no mutation breaks one that has a `proved require`.
   fn rules(before: State, after: State, edit tx: saved_state.Tx) {
-    State { names, items, answers } = after
+    State { names, items, season, answers } = after
     is_supervisor = tx.role >= Role.supervisor.rank()
 
     only_own_name = names.all_changes(before.names, (member_id, _, _) => member_id == tx.user_id)
     tx.guard_rule("only a supervisor can set someone else's name", only_own_name or is_supervisor)
 
-    same_items = items.all_changes(before.items, (_, _, _) => false)
+    same_items = items.all_changes(before.items, (_, _, _) => false) and season == before.season
     kept_items =
       tx.keeps_rule("only a supervisor can change the produce list", same_items or is_supervisor)
     proved require kept_items

@@ -8,6 +8,7 @@ import ./practice_screen
 import ./produce_screen
 import ./progress_screens
 import ./reset_screens
+import ./season_screen
 import ./sign_in { SignInForm }
 import ./team_screen
 

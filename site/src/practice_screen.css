@@ -1,6 +1,6 @@
 .practice { display: grid; grid-template-columns: minmax(0, 1fr); gap: 1rem }
 section { display: grid; gap: 0.4rem; align-content: start; margin: 0; padding: 0; border: 0 }
-section > *, section > :global(.bar) { margin: 0 }
+section > *, section > :global(.bar), section > :global(.season-note) { margin: 0 }
 h2 { font-size: 1rem }
 
 .coverage strong { font-size: 1.5rem; line-height: 1; color: var(--primary-text) }

@@ -6,6 +6,7 @@ import ../../src/learning { Coverage }
 import ./item_label { ItemLabel }
 import ./layout { Shell }
 import ./meters { Bar, Streak }
+import ./season_note { SeasonNote }
 import ./till { Till }
 
 view PracticeScreen() at "/" in Shell {
@@ -50,6 +51,7 @@ view CoverageMeter(coverage: Coverage) {
     <small>
       "You know {coverage.known_items} of {coverage.all_items.with_noun("item", "items")}."
     </small>
+    <SeasonNote/>
   </section>
 }
 

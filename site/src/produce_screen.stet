@@ -9,6 +9,7 @@ import ../../src/produce
 import ./item_dialogs { AddItemDialog, EditItemDialog }
 import ./item_label { ItemLabel }
 import ./layout { SupervisorShell }
+import ./season_note { SeasonNote }
 
 view ProduceScreen() at "/produce" in SupervisorShell {
   live items = await Server.produce.list()
@@ -22,6 +23,9 @@ view ProduceScreen() at "/produce" in SupervisorShell {
         <h1>"Produce"</h1>
         <p>"{@items.size.with_noun("item", "items")}, {@all_sales.with_commas()} sold a week"</p>
       </hgroup>
+      if not @items.is_empty() {
+        <a class="button" href="/produce/season"><Icon name={icons.sun_snow}/>"New season"</a>
+      }
       <button class="primary" on.click={@is_adding = true}>
         <Icon name={icons.plus}/>"Add an item"
       </button>
@@ -33,6 +37,7 @@ view ProduceScreen() at "/produce" in SupervisorShell {
       </div>
     } else {
       <ProduceTable items={@items} all_sales={@all_sales}/>
+      <SeasonNote/>
     }
     if @is_adding { <AddItemDialog on.close={@is_adding = false}/> }
   </main>

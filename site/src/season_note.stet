@@ -1,0 +1,13 @@
+// Says which counts the figures on a screen come from.
+import widgets/relative_time { RelativeTime }
+import ../../src/season
+
+pub view SeasonNote() {
+  live counted = Server.season.last_counted()
+
+  if @counted is some(some(last)) {
+    <p class="muted season-note">
+      "Sales counts: {last.season}, updated " <RelativeTime at={last.at} is_past={true}/>
+    </p>
+  }
+}

@@ -1,0 +1,130 @@
+// Where a supervisor enters a new season's counts, and sees what they'll do before saving them.
+import editing { Draft }
+import router
+import extra/data_table
+import widgets/toasts
+import ../../share/item { Listed, WeeklySales }
+import ../../share/percent
+import ../../src/produce
+import ../../src/season { Count, Counts }
+import ../../src/team { Team }
+import ./item_label { ItemLabel }
+import ./layout { Field, SupervisorShell }
+
+view SeasonScreen() at "/produce/season" in SupervisorShell {
+  live items = await Server.produce.list()
+  live saved = await Server.season.counts()
+  live overview = await Server.team.overview()
+  var draft = Draft.of(@saved)
+  live planned = with_typed_counts(@items, @draft)
+
+  <title>"New season"</title>
+  <main class="flow">
+    <header>
+      <hgroup>
+        <h1>"New season"</h1>
+        <p>
+          "Everyone keeps what they know. Their coverage and practice order follow the new counts."
+        </p>
+      </hgroup>
+    </header>
+    <form
+      edits={edit @draft}
+      key={1}
+      on.submit={
+        await Server.season.save(form)
+        toasts.show("The new counts are saved.", kind: :success)
+        router.push("/produce")
+      }
+    >
+      <div class="season-name">
+        <Field
+          label="Season"
+          value={edit @draft.season}
+          placeholder="Summer"
+          required
+          autocomplete="off"
+        />
+      </div>
+      <CountsTable items={@items} planned={@planned} draft={edit @draft}/>
+      <footer>
+        <Effect items={@items} planned={@planned} overview={@overview}/>
+        <button type="button" on.click={router.push("/produce")}>"Cancel"</button>
+        <button class="primary">"Save counts"</button>
+      </footer>
+    </form>
+  </main>
+}
+
+// Returns the list as it would be after a save. A count that's half typed stays as it was.
+fn with_typed_counts(items: List<Listed>, draft: Draft<Counts>) -> List<Listed> {
+  typed = Map.of(draft.lines.filter_map(it => it.value()), it => (it.item_id, it.weekly_sales))
+  var planned =
+    items.map(it => Listed { ..it, weekly_sales: typed.get(it.id) else it.weekly_sales })
+  item.sort_by_sales(edit planned)
+  planned
+}
+
+view CountsTable(items: List<Listed>, planned: List<Listed>, edit draft: Draft<Counts>) {
+  live planned_sales = planned.sum(it => it.weekly_sales)
+  live columns = [
+    data_table.column("name", "Item"),
+    data_table.column("weekly_sales", "Was", searchable: false),
+    data_table.column("count", "Sold a week", numeric: true, has_data: false),
+    data_table.column("share", "New share", numeric: true, has_data: false),
+    data_table.column("place", "Place in the drill", numeric: true, has_data: false),
+  ]
+  live table = data_table.table(items, row => row.id, @columns)
+
+  // Enter in the search box would otherwise save the counts.
+  <div on.keydown.enter.prevent={}><data_table.Search table={@table}/></div>
+  <data_table.Table table={@table} label="Counts" empty="There's no produce on the list yet.">
+    view cell(row, field) {
+      place = planned.find_where(it => it.id == row.id) else return
+      match field {
+        "name" => <ItemLabel name={row.name}/>
+        "count" => {
+          if @draft.lines.find_where(it => it.item_id.text() == row.id) is some(line) {
+            <input
+              class="count"
+              inputmode="numeric"
+              aria-label="{row.name} sold a week"
+              value={edit @draft.lines[line].weekly_sales}
+            />
+          }
+        }
+        "share" => "{percent.text(planned[place].weekly_sales, @planned_sales)}"
+        "place" => <Place now={place} was={items.find_where(it => it.id == row.id) else place}/>
+        else => "{@table.cell_text(row, field)}"
+      }
+    }
+  </data_table.Table>
+  <data_table.Footer table={@table}/>
+}
+
+view Place(now: Int, was: Int) {
+  if now < was {
+    <span class="badge success">"up {was - now}"</span>
+  } else if now > was {
+    <span class="badge">"down {now - was}"</span>
+  }
+  <span class="place">"{now + 1}"</span>
+}
+
+view Effect(items: List<Listed>, planned: List<Listed>, overview: Team) {
+  live saved = Map.of(items, it => (it.id, it.weekly_sales))
+  live changed = planned.count(it => @saved.get(it.id) != it.weekly_sales)
+
+  <p role="status">
+    <b>"{@changed.with_noun("count", "counts")} changed."</b>
+    if @changed > 0 and not overview.cashiers.is_empty() {
+      " Average coverage goes from {average(items, overview)} to {average(planned, overview)}."
+    }
+  </p>
+}
+
+fn average(items: List<Listed>, overview: Team) -> Text {
+  known_by = Map.of(overview.items, it => (it.id, it.known_by))
+  known_sales = items.sum(it => it.weekly_sales * (known_by.get(it.id) else 0))
+  percent.text(known_sales, items.sum(it => it.weekly_sales) * overview.cashiers.size)
+}

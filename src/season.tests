@@ -1,0 +1,83 @@
+import test_tabs { css }
+import server/scenarios { TestClient, becomes_true, kill, start }
+import ./account { signed_in }
+import ./drill { prompt_of }
+import ./main { play }
+import ./produce { change_item, column, item_named, open_store }
+import ./team { hire_team }
+
+fn sales(client: TestClient) -> List<Text> {
+  client.send(Server.produce.list()).map(it => "{it.name} {it.weekly_sales}")
+}
+
+test "new counts change everyone's coverage and practice order" with scenarios, test_tabs {
+  play(() => {
+    (sue, ann) = (open_store(), hire_team())
+    (office, till) = (sue.open_tab("/produce"), ann.open_tab("/"))
+    expect prompt_of(ann).name == "Avocados"
+    office.click("New season")
+    office.type("Season", "Winter")
+    office.type("Bananas sold a week", "200")
+    office.type("Garlic sold a week", "1350")
+
+    // Of 2,000 sales, Ann will know 200 and Bo 650.
+    expect office.is_visible("2 counts changed. Average coverage goes from 48.3% to 14.1%.")
+    expect column(office, 4) == ["10%", "15%", "7.5%", "67.5%"]
+    expect office.texts(css(".place")) == ["3", "2", "4", "1"]
+    expect office.texts(css("td .badge")) == ["down 2", "down 1", "up 3"]
+    expect sales(sue)[0] == "Bananas 500"
+
+    office.click("Save counts")
+    expect column(office, 1) == ["Garlic", "Avocados", "Bananas", "Limes"]
+    expect becomes_true(15s, () => till.is_visible("10% of produce sales you could ring up"))
+    expect till.texts(css(".to-learn .item-label")) == ["Garlic", "Avocados", "Limes"]
+    expect till.texts(css("#prompt")) == ["Garlic"]
+    expect till.has_text(css(".season-note"), "Winter")
+
+    kill()
+    start([])
+    expect sue.send(Server.team.overview()).cashiers.map(it => it.known_sales) == [650, 200, 0]
+    expect prompt_of(ann).number == 5
+  })
+}
+
+test "one count that doesn't fit keeps them all from being saved" with scenarios, test_tabs {
+  play(() => {
+    sue = open_store()
+    tab = sue.open_tab("/produce/season")
+    tab.type("Bananas sold a week", "200")
+    tab.type("Limes sold a week", "-1")
+    tab.click("Save counts")
+    expect tab.is_visible("Enter a whole number from 0 to 1,000,000.")
+    expect sales(sue)[0] == "Bananas 500"
+  })
+}
+
+test "two supervisors who count different items keep both counts" with scenarios, test_tabs {
+  play(() => {
+    sue = open_store()
+    tab = signed_in("admin").open_tab("/produce/season")
+    tab.type("Bananas sold a week", "200")
+    change_item(sue, "Limes", it => { it.weekly_sales = 700 })
+    sue.send(Server.produce.add(item.Details { name: "Kale", code: "4627", weekly_sales: 5 }))
+    tab.click("Save counts")
+    expect tab.address() == "/produce/season" and tab.value("Limes sold a week") == "700"
+    tab.click("Save counts")
+    expect sales(sue) == ["Limes 700", "Avocados 300", "Bananas 200", "Garlic 50", "Kale 5"]
+  })
+}
+
+test "counts are refused if they're stale, incomplete, or from a cashier" with scenarios {
+  play(() => {
+    (sue, ann) = (open_store(), hire_team())
+    seen = sue.send(Server.season.counts())
+    zeroed = Counts { ..seen, lines: seen.lines.map(it => Count { ..it, weekly_sales: 0 }) }
+    expect ann.send(Server.season.save(Edit.of(seen, zeroed))) fails e and e.kind is :forbidden
+    partial = Counts { ..seen, lines: zeroed.lines[1..] }
+    expect sue.send(Server.season.save(Edit.of(seen, partial))) fails e and e.kind is :invalid
+    change_item(sue, "Limes", it => { it.weekly_sales = 1 })
+    expect sue.send(Server.season.save(Edit.of(seen, zeroed))) fails e
+      and e.code == "changed_elsewhere"
+    expect sales(sue) == ["Bananas 500", "Avocados 300", "Garlic 50", "Limes 1"]
+  })
+}
