@@ -52,6 +52,11 @@ test "a cashier can't tell whether another has practiced, or how it went" with s
   })
 }
 
+const only_for_supervisors: List<Text> = [
+  "/_calls/people/*", "/_calls/produce/add", "/_calls/produce/update", "/_calls/produce/remove",
+  "/_calls/produce/import_rows", "/_calls/season/counts", "/_calls/season/save", "/_calls/team/*",
+]
+
 // List what a lower role may use after `except`, so that a route that's added later is refused too.
 const only_for_admins = """
   /_calls/people/* except /_calls/people/list /_calls/people/invite /_calls/people/withdraw
@@ -77,10 +82,7 @@ fn set_up_users(name: Str) -> Customer {
   Customer {
     people: [user],
     staff: [copy admin, copy clerk],  // They may see every user's data.
-    staff_only: [
-      "/_calls/people/*", "/_calls/produce/add", "/_calls/produce/update", "/_calls/produce/remove",
-      "/_calls/season/counts", "/_calls/season/save", "/_calls/team/*",
-    ],
+    staff_only: only_for_supervisors,
     refused: [(signed_out, "/_calls/account/my_name"), (clerk, only_for_admins)],
     leavers: [(leaver, admin.new_call(Server.people.set_disabled(leaver_id, true)))],
   }

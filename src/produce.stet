@@ -2,6 +2,7 @@
 import calls { Edit, Seen }
 import unicode
 import server/backend { Staff, Tx, User }
+import ../share/import_plan
 import ../share/item { Details, ItemName, Listed, max_items, sort_by_sales }
 import ./state { Item, State }
 
@@ -35,6 +36,27 @@ export mutation remove(_: Staff, edit db: State, seen: Seen<Listed>) {
   saved = db.items.get(id) else return
   seen.check_unchanged(listed(id, saved))
   db.items.remove(id)
+}
+
+// Saves all of a pasted list, or none of it. `seen` is the produce list that its preview was of.
+export mutation import_rows(
+  _: Staff,
+  edit db: State,
+  edit tx: Tx,
+  seen: Seen<List<Listed>>,
+  rows: List<Details>,
+) {
+  items = by_sales(db)
+  seen.check_unchanged(
+    items,
+    message: "Someone has just changed the produce list. Check the preview again.",
+  )
+  plan = import_plan.plan(items, rows)
+  if plan.problems.first() is some(problem) { fail calls.invalid(problem) }
+  for change in plan.changes {
+    id = change.before?.id else tx.new_id()
+    db.items.put(id, to_item(change.after))
+  }
 }
 
 // Returns the item as it was saved. The indexes would refuse a clash too, but couldn't say which

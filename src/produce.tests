@@ -151,3 +151,95 @@ test "a cashier can't change the list" with scenarios, test_tabs {
     expect ann.send(Server.produce.remove(Seen.of(limes))) fails e and e.kind is :forbidden
   })
 }
+
+// ## Pasting a list
+
+test "a new store starts from the common produce" with scenarios, test_tabs {
+  play(() => {
+    tab = invited("sue", :supervisor).0.open_tab("/produce")
+    tab.click("Start from common produce")
+    expect tab.is_visible("36 new, 0 changed, 0 the same")
+    tab.click("Save list")
+    expect tab.has_text(css("hgroup"), "36 items") and column(tab, 1)[0] == "Bananas"
+  })
+}
+
+test "a pasted list adds items, and can swap two items' codes" with scenarios, test_tabs {
+  play(() => {
+    sue = open_store()
+    (limes, tab) = (item_named(sue, "Limes"), sue.open_tab("/produce/import"))
+    tab.type(css("textarea"), "Kale,4627,20\nLIMES,4608,900\nGarlic,4048,50\nBananas,4011,500")
+    expect tab.is_visible("1 new, 2 changed, 1 the same")
+    expect column(tab, 2) == ["4627", "4048 → 4608", "4608 → 4048"]
+    expect column(tab, 3) == ["20", "150 → 900", "50"]
+    tab.click("Save list")
+    expect column(tab, 1) == ["Limes", "Bananas", "Avocados", "Garlic", "Kale"]
+    expect column(tab, 2) == ["4608", "4011", "4046", "4048", "4627"]
+
+    // It's still the same item, so it keeps the cashiers' answers.
+    expect item_named(sue, "Limes").id == limes.id
+  })
+}
+
+test "a pasted list with a mistake in it can't be saved" with scenarios, test_tabs {
+  play(() => {
+    tab = open_store().open_tab("/produce/import")
+    tab.type(css("textarea"), "Kale,4011,20\nFigs,4266\nkale,4627,5")
+    expect tab.texts(css(".alert li")) == [
+      "Line 2 needs three things: a name, a code and a count.",
+      "kale is listed twice.",
+      "Bananas and Kale would both have the code 4011.",
+    ]
+    expect tab.is_disabled("Save list")
+  })
+}
+
+test "a paste is stopped once if the list has changed since its preview" with scenarios, test_tabs {
+  play(() => {
+    sue = open_store()
+    tab = sue.open_tab("/produce/import")
+    tab.type(css("textarea"), "Limes,4048,900")
+    change_item(sue, "Limes", it => { it.code = "4305" })
+    tab.click("Save list")
+    expect item_named(sue, "Limes").code == "4305" and column(tab, 2) == ["4305 → 4048"]
+    wait(2s)
+    tab.click("Save list")
+    expect item_named(sue, "Limes").weekly_sales == 900
+  })
+}
+
+test "the server refuses a whole paste that clashes, is stale, or is a cashier's" with scenarios {
+  play(() => {
+    (sue, ann) = (open_store(), joined("ann"))
+    items = sue.send(Server.produce.list())
+    kale = Details { name: "Kale", code: "4627", weekly_sales: 1 }
+    figs = Details { name: "Figs", code: "4011", weekly_sales: 1 }
+    expect sue.send(Server.produce.import_rows(Seen.of(items), [kale, figs])) fails e
+      and e.message == "Bananas and Figs would both have the code 4011."
+    expect sue.send(Server.produce.import_rows(Seen.of(items.reversed()), [kale])) fails e
+      and e.code == "changed_elsewhere"
+    expect ann.send(Server.produce.import_rows(Seen.of(items), [kale])) fails e
+      and e.kind is :forbidden
+    expect sue.send(Server.produce.list()) == items
+  })
+}
+
+test "the list fills up at its limit" with scenarios {
+  set_time_limit(2m)
+  play(() => {
+    sue = open_store()
+    rows = List.filled_by(max_items - 4, i => Details {
+      name: "Item {i}",
+      code: "{10_000 + i}",
+      weekly_sales: 1,
+    })
+
+    sue.send(Server.produce.import_rows(Seen.of(sue.send(Server.produce.list())), rows))
+    full = Seen.of(sue.send(Server.produce.list()))
+    kale = Details { name: "Kale", code: "4627", weekly_sales: 1 }
+    expect sue.send(Server.produce.add(kale)) fails e and e.message.contains("The list is full")
+    expect sue.send(Server.produce.import_rows(full, [kale])) fails e
+      and e.message.contains("2,000 items")
+    sue.send(Server.produce.import_rows(full, rows.map(it => Details { ..it, weekly_sales: 2 })))
+  })
+}

@@ -3,6 +3,7 @@ import calls { CallError }
 import site
 import ./layout { Layout }
 import ./account_screen
+import ./import_screen
 import ./people_screen
 import ./practice_screen
 import ./produce_screen

@@ -26,6 +26,9 @@ view ProduceScreen() at "/produce" in SupervisorShell {
       if not @items.is_empty() {
         <a class="button" href="/produce/season"><Icon name={icons.sun_snow}/>"New season"</a>
       }
+      <a class="button" href="/produce/import">
+        <Icon name={icons.clipboard_paste}/>"Paste a list"
+      </a>
       <button class="primary" on.click={@is_adding = true}>
         <Icon name={icons.plus}/>"Add an item"
       </button>
@@ -34,6 +37,7 @@ view ProduceScreen() at "/produce" in SupervisorShell {
       <div class="empty">
         <h2>"No produce yet"</h2>
         <p>"Enter the loose fruits and vegetables that your cashiers have to key in."</p>
+        <a class="button" href="/produce/import?common=true">"Start from common produce"</a>
       </div>
     } else {
       <ProduceTable items={@items} all_sales={@all_sales}/>

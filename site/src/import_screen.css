@@ -1,0 +1,2 @@
+textarea { height: 24rem; max-height: 50dvh; field-sizing: fixed; white-space: pre }
+.columns { align-items: start }
