@@ -29,6 +29,7 @@
 .doorway { min-height: 100dvh; align-content: center }
 
 .sign-in { width: 100%; max-width: 24rem; margin-inline: auto }
+.stall { padding: 1rem; border-radius: var(--radius); background: var(--paper); font-size: 2rem; letter-spacing: 0.2em; text-align: center; white-space: nowrap }
 .signed-out { visibility: hidden }
 .sign-in-again { width: 26rem; border: 0; background: none; box-shadow: none }
 .sign-in-again[open] { display: grid; gap: 1rem }
