@@ -42,3 +42,6 @@ fieldset[name=code] { display: contents }
 .code { font-family: ui-monospace, "DejaVu Sans Mono", monospace }
 .field-pair { display: grid; grid-template-columns: 1fr 1fr; gap: 1rem }
 .season-note { font-size: 0.9em }
+td.code::before { font-family: var(--font-sans) }
+.row-buttons { display: inline-flex; gap: 0.25rem; vertical-align: middle }
+.row-buttons > button { margin-inline: 0 }

@@ -18,6 +18,8 @@ test "new counts change everyone's coverage and practice order" with scenarios, 
     office.click("New season")
     office.type("Season", "Winter")
     office.type("Bananas sold a week", "200")
+    office.press("enter")
+    expect office.is_focused("Avocados sold a week")
     office.type("Garlic sold a week", "1350")
 
     // Of 2,000 sales, Ann will know 200 and Bo 650.
@@ -49,6 +51,8 @@ test "one count that doesn't fit keeps them all from being saved" with scenarios
     tab.type("Limes sold a week", "-1")
     tab.click("Save counts")
     expect tab.is_visible("Enter a whole number from 0 to 1,000,000.")
+    tab.type("Search", "garlic")
+    expect tab.is_visible("The count for Limes needs a whole number, up to 1,000,000.")
     expect sales(sue)[0] == "Bananas 500"
   })
 }

@@ -61,7 +61,7 @@ view ImportScreen(common: Bool = false) at "/produce/import" in SupervisorShell 
           </button>
         </footer>
       </form>
-      <div class="stack wide">
+      <div class="stack">
         if @problems.is_empty() {
           <Preview changes={@plan.changes} row_count={@pasted.rows.size}/>
         } else {

@@ -4,17 +4,62 @@ import unicode
 // A word of the name has to begin with one of these. The first that fits wins, so that cherry
 // tomatoes are tomatoes and a grapefruit isn't a grape.
 const pictures: List<(Text, Text)> = [
-  ("tomato", "🍅"), ("yam", "🍠"), ("potato", "🥔"), ("grapefruit", "🍊"), ("banana", "🍌"),
-  ("plantain", "🍌"), ("pineapple", "🍍"), ("apple", "🍎"), ("avocado", "🥑"), ("lemon", "🍋"),
-  ("lime", "🍋\u{200d}🟩"), ("jalape", "🌶️"), ("chil", "🌶️"), ("pepper", "🫑"), ("orange", "🍊"),
-  ("mandarin", "🍊"), ("clementine", "🍊"), ("grape", "🍇"), ("watermelon", "🍉"), ("melon", "🍈"),
-  ("cantaloupe", "🍈"), ("onion", "🧅"), ("shallot", "🧅"), ("pear", "🍐"), ("peach", "🍑"),
-  ("nectarine", "🍑"), ("cherr", "🍒"), ("strawberr", "🍓"), ("blueberr", "🫐"), ("mango", "🥭"),
-  ("kiwi", "🥝"), ("coconut", "🥥"), ("garlic", "🧄"), ("ginger", "🫚"), ("carrot", "🥕"),
-  ("corn", "🌽"), ("cucumber", "🥒"), ("zucchini", "🥒"), ("courgette", "🥒"), ("broccoli", "🥦"),
-  ("eggplant", "🍆"), ("aubergine", "🍆"), ("mushroom", "🍄"), ("pumpkin", "🎃"), ("bean", "🫛"),
-  ("peas", "🫛"), ("lettuce", "🥬"), ("cabbage", "🥬"), ("kale", "🥬"), ("spinach", "🥬"),
-  ("celery", "🥬"), ("cilantro", "🌿"), ("parsley", "🌿"), ("basil", "🌿"), ("asparagus", "🌿"),
+  ("tomato", "🍅"),
+  ("yam", "🍠"),
+  ("potato", "🥔"),
+  ("grapefruit", "🍊"),
+  ("banana", "🍌"),
+  ("plantain", "🍌"),
+  ("pineapple", "🍍"),
+  ("granny", "🍏"),
+  ("apple", "🍎"),
+  ("avocado", "🥑"),
+  ("lemon", "🍋"),
+  ("lime", "🍋\u{200d}🟩"),
+  ("jalape", "🌶️"),
+  ("chil", "🌶️"),
+  ("pepper", "🫑"),
+  ("orange", "🍊"),
+  ("mandarin", "🍊"),
+  ("clementine", "🍊"),
+  ("grape", "🍇"),
+  ("watermelon", "🍉"),
+  ("melon", "🍈"),
+  ("cantaloupe", "🍈"),
+  ("onion", "🧅"),
+  ("shallot", "🧅"),
+  ("pear", "🍐"),
+  ("peach", "🍑"),
+  ("nectarine", "🍑"),
+  ("cherr", "🍒"),
+  ("strawberr", "🍓"),
+  ("blueberr", "🫐"),
+  ("mango", "🥭"),
+  ("kiwi", "🥝"),
+  ("coconut", "🥥"),
+  ("garlic", "🧄"),
+  ("ginger", "🫚"),
+  ("carrot", "🥕"),
+  ("corn", "🌽"),
+  ("cucumber", "🥒"),
+  ("zucchini", "🥒"),
+  ("courgette", "🥒"),
+  ("broccoli", "🥦"),
+  ("eggplant", "🍆"),
+  ("aubergine", "🍆"),
+  ("mushroom", "🍄"),
+  ("pumpkin", "🎃"),
+  ("bean", "🫛"),
+  ("peas", "🫛"),
+  ("lettuce", "🥬"),
+  ("cabbage", "🥬"),
+  ("kale", "🥬"),
+  ("spinach", "🥬"),
+  ("celery", "🥬"),
+  ("cilantro", "🌿"),
+  ("parsley", "🌿"),
+  ("basil", "🌿"),
+  ("asparagus", "🌿"),
 ]
 
 fn picture_for(name: Str) -> Text {

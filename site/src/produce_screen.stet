@@ -62,8 +62,11 @@ view ProduceTable(items: List<Listed>, all_sales: Int) {
     view cell(row, field) {
       match field {
         "name" => <ItemLabel name={row.name}/>
+        "weekly_sales" => "{row.weekly_sales.with_commas()}"
         "share" => "{percent.text(row.weekly_sales, all_sales)}"
-        "actions" => <ItemButtons item={row} on.edit={@editing_id = row.id}/>
+        "actions" => <span class="row-buttons">
+          <ItemButtons item={row} on.edit={@editing_id = row.id}/>
+        </span>
         else => "{@table.cell_text(row, field)}"
       }
     }

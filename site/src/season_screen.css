@@ -1,6 +1,6 @@
 form { max-width: none }
-.season-name { max-width: 20rem }
-.count { width: 7rem; text-align: end }
+.season-name, .search { max-width: 20rem }
+.count { width: 7rem; text-align: end; scroll-margin-block: 10rem }
 .place { display: inline-block; min-width: 2rem }
 
 footer {
@@ -14,4 +14,9 @@ footer {
   background: var(--card);
   box-shadow: 0 -2px 12px rgb(0 0 0 / 8%);
 }
-footer p { flex: 1 1 16rem }
+footer p { flex: 1 1 16rem; max-width: none; margin: 0 }
+
+/* On a phone, the nav is along the bottom. */
+@media (max-width: 40rem) {
+  footer { bottom: 3.75rem }
+}

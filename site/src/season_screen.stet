@@ -48,7 +48,14 @@ view SeasonScreen() at "/produce/season" in SupervisorShell {
       </div>
       <CountsTable items={@items} planned={@planned} draft={edit @draft}/>
       <footer>
-        <Effect items={@items} planned={@planned} overview={@overview}/>
+        // The row may be on another page of the table, so it's named here.
+        if first_unreadable(@items, @draft) is some(name) {
+          <p class="danger" role="status">
+            "The count for {name} needs a whole number, up to 1,000,000."
+          </p>
+        } else {
+          <Effect items={@items} planned={@planned} overview={@overview}/>
+        }
         <button type="button" on.click={router.push("/produce")}>"Cancel"</button>
         <button class="primary">"Save counts"</button>
       </footer>
@@ -65,31 +72,57 @@ fn with_typed_counts(items: List<Listed>, draft: Draft<Counts>) -> List<Listed> 
   planned
 }
 
+fn first_unreadable(items: List<Listed>, draft: Draft<Counts>) -> Text? {
+  line = try draft.lines.first_where(it => it.value() is none)
+  items.first_where(it => it.id == line.item_id.text())?.name
+}
+
 view CountsTable(items: List<Listed>, planned: List<Listed>, edit draft: Draft<Counts>) {
   live planned_sales = planned.sum(it => it.weekly_sales)
   live columns = [
     data_table.column("name", "Item"),
     data_table.column("weekly_sales", "Was", searchable: false),
-    data_table.column("count", "Sold a week", numeric: true, has_data: false),
+    data_table.column(
+      "count",
+      "Sold a week",
+      numeric: true,
+      cell_class: "card-top",
+      has_data: false,
+    ),
     data_table.column("share", "New share", numeric: true, has_data: false),
-    data_table.column("place", "Place in the drill", numeric: true, has_data: false),
+    data_table.column(
+      "place",
+      "Place in the drill",
+      numeric: true,
+      cell_class: "wide-only",
+      has_data: false,
+    ),
   ]
   live table = data_table.table(items, row => row.id, @columns)
 
+  // Enter goes down the column, as in a spreadsheet, and doesn't save a list that's half entered.
+  fn focus_below(id: Str) {
+    index = @table.page.find_where(row => row.id == id) else return
+    if @table.page.get(index + 1) is some(below) { Window.focus("count-{below.id}") }
+  }
+
   // Enter in the search box would otherwise save the counts.
-  <div on.keydown.enter.prevent={}><data_table.Search table={@table}/></div>
+  <div class="search" on.keydown.enter.prevent={}><data_table.Search table={@table}/></div>
   <data_table.Table table={@table} label="Counts" empty="There's no produce on the list yet.">
     view cell(row, field) {
       place = planned.find_where(it => it.id == row.id) else return
       match field {
         "name" => <ItemLabel name={row.name}/>
+        "weekly_sales" => "{row.weekly_sales.with_commas()}"
         "count" => {
           if @draft.lines.find_where(it => it.item_id.text() == row.id) is some(line) {
             <input
+              id="count-{row.id}"
               class="count"
               inputmode="numeric"
               aria-label="{row.name} sold a week"
               value={edit @draft.lines[line].weekly_sales}
+              on.keydown.enter.prevent={focus_below(row.id)}
             />
           }
         }

@@ -12,7 +12,7 @@ form > button { justify-self: center }
   place-content: center;
   justify-items: center;
   grid-template-columns: 100%;
-  gap: 0.5rem;
+  gap: 0.75rem;
   padding: 1rem;
   border-radius: var(--radius);
   background: #17301c;
@@ -23,8 +23,7 @@ form > button { justify-self: center }
 .till-display h2 { font-size: 1.9rem; line-height: 1.15; color: inherit; overflow-wrap: anywhere }
 .till-display .code { font-size: 2rem; letter-spacing: 0.15em; color: #c6f68d; text-align: center }
 .till-display p.code { font-size: 3.25rem; line-height: 1.2; letter-spacing: 0.08em; font-weight: 700 }
-.till-display input { width: 15rem; max-width: 100%; height: 3.25rem; border-color: #5f8a66; background: #0d1f11 }
-.till-display input::placeholder { color: #86a58b; font-size: 1.1rem; letter-spacing: normal }
+.till-display input { width: 15rem; max-width: 100%; height: 3.25rem; border-color: #5f8a66; background: #0d1f11; caret-color: currentColor }
 .till-display input:focus { outline-color: #c6f68d }
 
 .keypad { display: grid; grid-template-columns: repeat(3, 1fr); gap: 0.5rem }
@@ -49,7 +48,7 @@ form > button { justify-self: center }
 @media (max-width: 40rem) {
   .till { padding: 0.75rem }
   form, .correction { min-height: 26rem; gap: 0.5rem }
-  .till-display { padding: 0.75rem; gap: 0.25rem }
+  .till-display { padding: 0.75rem; gap: 0.4rem }
   .till-display :global(.picture) { font-size: 1.75rem }
   .till-display h2 { font-size: 1.5rem }
   .till-display p.code { font-size: 2.5rem }

@@ -93,7 +93,6 @@ view CodeEntry(name: Str, on.begin, on.answer: Code?) {
         class="code"
         aria-label="Code"
         aria-describedby="prompt"
-        placeholder="Code"
         inputmode="none"
         autocomplete="off"
         maxlength={max_code_size}
