@@ -1,5 +1,5 @@
 import test_tabs { css }
-import server/scenarios { TestClient, becomes_true, kill, start }
+import server/scenarios { TestClient, becomes_true, kill, start, wait }
 import ./account { signed_in }
 import ./drill { prompt_of }
 import ./main { play }
@@ -83,5 +83,18 @@ test "counts are refused if they're stale, incomplete, or from a cashier" with s
     expect sue.send(Server.season.save(Edit.of(seen, zeroed))) fails e
       and e.code == "changed_elsewhere"
     expect sales(sue) == ["Bananas 500", "Avocados 300", "Garlic 50", "Limes 1"]
+  })
+}
+
+test "cashiers are told when a count last changed, wherever it was changed"
+    with scenarios, test_tabs {
+  play(() => {
+    (sue, ann) = (open_store(), hire_team())
+    wait(3h)
+    change_item(sue, "Limes", it => { it.name = "Key limes" })
+    expect ann.open_tab("/").is_visible("Sales counts updated 3 hours ago")
+    change_item(sue, "Garlic", it => { it.weekly_sales = 60 })
+    wait(2h)
+    expect ann.open_tab("/").is_visible("Sales counts updated 2 hours ago")
   })
 }

@@ -27,8 +27,6 @@ pub ItemIndexes is store.Indexes<Text, Item> {
 pub type SeasonName = Text
   where not it.is_blank() and it.char_count() <= 40, "Name the season, in up to 40 characters."
 
-pub data Season { name: SeasonName, counted: Moment }
-
 // Whether an item is known goes by `typed` and the item's current code. `name`, `code` and
 // `outcome` are as the cashier was told them, so that an answer still makes sense after its item
 // changes.
@@ -57,7 +55,8 @@ pub type State {
   // By user id. Show these to others, and not email addresses.
   pub names: store.Table<Text, UserName> = store.Table(),
   pub items: store.Table<Text, Item, store.InMemory, ItemIndexes> = store.Table(),  // by id
-  pub season: Season? = none,
+  pub season: SeasonName? = none,
+  pub counted: Moment? = none,  // when a sales count last changed
   pub answers: store.Table<PromptKey, Private<Answer>, store.InMemory, AnswerIndexes> =
     store.Table(),
 }
@@ -82,10 +81,17 @@ pub State is saved_state.Stored {
   keeps_jobs = true
   staff_role = Role.supervisor.rank()  // The lowest rank for an export that takes `Staff`.
 
+  // A count can change on several screens, so its time is noted here for all of them.
+  fn add_to_change(before: State, edit after: State, edit tx: saved_state.Tx) {
+    same_counts =
+      after.items.all_changes(before.items, (_, was, now) => was?.weekly_sales == now?.weekly_sales)
+    if not same_counts { after.counted = tx.now }
+  }
+
   // This runs after every change, whichever mutation, job or sign-up made it. If a rule is broken,
   // nothing is saved. `stet prove` shows that no mutation breaks one that has a `proved require`.
   fn rules(before: State, after: State, edit tx: saved_state.Tx) {
-    State { names, items, season, answers } = after
+    State { names, items, season, counted: _, answers } = after
     is_supervisor = tx.role >= Role.supervisor.rank()
 
     only_own_name = names.all_changes(before.names, (member_id, _, _) => member_id == tx.user_id)

@@ -40,8 +40,7 @@ test "only a supervisor can change the produce list" {
   expect is_allowed("ann", role, db => db.items.put("limes", limes)) == may
   expect is_allowed("ann", role, db => db.items.put("bananas", limes)) == may
   expect is_allowed("ann", role, db => db.items.remove("bananas")) == may
-  winter = Season { name: "Winter", counted: Moment.epoch() }
-  expect is_allowed("ann", role, db => { db.season = winter }) == may
+  expect is_allowed("ann", role, db => { db.season = "Winter" }) == may
 }
 
 test "an answer is never changed or removed" {

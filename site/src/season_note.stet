@@ -7,7 +7,12 @@ pub view SeasonNote() {
 
   if @counted is some(some(last)) {
     <p class="muted season-note">
-      "Sales counts: {last.season}, updated " <RelativeTime at={last.at} is_past={true}/>
+      if last.season is some(name) {
+        "{name}: sales counts updated "
+      } else {
+        "Sales counts updated "
+      }
+      <RelativeTime at={last.at} is_past={true}/>
     </p>
   }
 }
