@@ -2,6 +2,7 @@ import calls { Seen }
 import tasks
 import test_tabs { BrowserTab, css }
 import server/scenarios { TestClient, anonymous, becomes_true, kill, start, wait }
+import ../share/item { Details }
 import ./account { joined }
 import ./main { play }
 import ./produce { change_item, item_named, open_store }
@@ -156,6 +157,17 @@ test "a cashier learns the best sellers, and sees their coverage grow" with scen
     expect tab.count(css(".streak .done")) == 2
     expect tab.texts(css(".receipt li span")) == ["Bananas", "Limes", "Avocados", "Bananas"]
     expect tab.texts(css(".receipt li b")) == ["learned", "right", "right", "right"]
+  })
+}
+
+test "the five best sellers to learn are listed, with ties in order of name"
+    with scenarios, test_tabs {
+  play(() => {
+    sue = open_store()
+    sue.send(Server.produce.add(Details { name: "Kale", code: "4627", weekly_sales: 150 }))
+    sue.send(Server.produce.add(Details { name: "figs", code: "4266", weekly_sales: 150 }))
+    expect joined("ann").open_tab("/").texts(css(".to-learn .item-label"))
+      == ["Bananas", "Avocados", "figs", "Kale", "Limes"]
   })
 }
 

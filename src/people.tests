@@ -59,3 +59,19 @@ test "an admin can disable another, even the first, but not themselves" with sce
     expect ann.send(Server.people.set_disabled(ann_id, true)) fails e and e.kind is :forbidden
   })
 }
+
+test "a supervisor withdraws an invitation, and its link stops working" with scenarios, test_tabs {
+  play(() => {
+    (office, since) = (invited("sue", :supervisor).0.open_tab("/people"), checkpoint())
+    office.type("Their name", "ann")
+    office.type("Their email", "ann@example.com")
+    office.click("Invite")
+    code = mailed_code("ann", since)
+    expect office.is_visible("Invited")
+    office.click("Change ann@example.com")
+    expect not office.is_visible("Make supervisor")
+    office.click("Withdraw invitation")
+    expect not office.is_visible("ann@example.com")
+    expect anonymous().send(Server.reset.set_password(code, "a-password")) fails _
+  })
+}

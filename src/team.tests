@@ -1,10 +1,11 @@
 import test_tabs { css }
 import server/scenarios { TestClient, becomes_true }
+import ../share/item { WeeklySales }
 import ./account { joined }
 import ./drill { top_three_twice, type_codes }
 import ./main { play }
 import ./people { invited }
-import ./produce { column, open_store }
+import ./produce { change_item, column, open_store }
 
 // In `open_store`, Ann knows only bananas, and takes avocados for garlic. Bo knows everything but
 // garlic, and Cy hasn't started. Returns Ann.
@@ -26,6 +27,7 @@ test "a supervisor sees each cashier's coverage, and what's worth teaching"
     expect column(tab, 3) == ["3 of 4", "1 of 4", "0 of 4"]
     expect column(tab, 4) == ["6", "4", "0"]
     expect column(tab, 5)[2] == "Never"
+    expect tab.attribute(css("tr:first-child .bar > span"), "style")?.contains(" 95%") == true
 
     // Two cashiers would miss 300 avocados each, which is more than one would miss of bananas.
     expect tab.texts(css(".gaps .item-label")) == ["Avocados", "Bananas", "Limes", "Garlic"]
@@ -53,6 +55,18 @@ test "the team is the cashiers who are working, and follows their answers"
     expect becomes_true(15s, () => column(tab, 2) == ["95%"])
     sue.send(Server.people.set_disabled(ann_id, true))
     expect becomes_true(15s, () => tab.is_visible("No cashiers yet"))
+  })
+}
+
+test "exactly 90% counts as 90% or more, and just under doesn't" with scenarios, test_tabs {
+  play(() => {
+    (sue, _) = (open_store(), hire_team())
+    change_item(sue, "Bananas", it => { it.weekly_sales = 450 })
+
+    // Bo knows 900 sales, and garlic is the rest.
+    (garlic_sales, ready) = each((100, "1 of 3"), (101, "0 of 3"))
+    change_item(sue, "Garlic", it => { it.weekly_sales = WeeklySales(garlic_sales) })
+    expect sue.open_tab("/team").texts(css(".stats dd"))[1] == ready
   })
 }
 
