@@ -1,7 +1,7 @@
 # Notes
 
 ## Open questions about the spec
-- **May the same item be asked twice running?** The brief says to start with the best sellers that a cashier doesn't know. Taken strictly, that asks for a code straight after showing it. So an item sits out two prompts if there are other unknown ones to ask.
+- **May the same item be asked twice running?** The brief says to start with the best sellers that a cashier doesn't know. Taken strictly, that asks for a code straight after showing it. So an item sits out two prompts if there are other unknown ones to ask. With only one or two left, they take turns.
 - **Is "I don't know" an answer?** We count it as one that doesn't match, so it makes a known item unknown.
 - **Who sees a cashier's results?** The brief only limits cashiers. Supervisors and admins see everyone's.
 - **May anyone join?** We assume not, since sales counts are the store's own business. A supervisor invites each cashier.
@@ -26,3 +26,16 @@ Practice:
 - Submitting one prompt twice counts once. The first answer stands.
 - Nobody can answer for me, and nobody can change or remove an answer, not even I.
 - When the counts change, everyone's coverage and practice order change with them, and nobody loses an answer.
+
+## Other rules that a user would notice
+- A code is 1 to 8 digits, and 0411 isn't 411. A name is up to 60 characters, and its case doesn't tell two items apart. A count is from 0 to 1,000,000, and the list holds up to 2,000 items.
+- A percentage is rounded down to a tenth. With no sales at all, there's no coverage to show.
+- Items that sell equally well are taught in order of name. One with a count of 0 is taught last, and adds nothing to coverage.
+- Once every item is known, the drill reviews the one that has waited longest.
+- After a miss, the till shows the right code. Something that isn't a code at all, such as a blank, isn't an answer.
+- A prompt follows changes to the list until the cashier starts typing. If it's no longer due when they submit it, the answer isn't counted, and they're told so.
+- Renaming an item keeps its answers. Changing its code and changing it back does too. Removing it and adding it again doesn't.
+- Cashiers can look up every code and count under My progress. This is a drill, and not an exam.
+- "Lately rung up as" goes by a cashier's last two answers for an item, and today's codes.
+- The team is the cashiers who have accepted their invitation and aren't disabled. Supervisors can practice, but aren't in it.
+- A pasted row updates the item that has its name, or adds one. A paste removes nothing, and one bad row stops all of it.

@@ -1,19 +1,43 @@
 # Produce Codes That Matter
 
-A web page and its server, written in Stet. It starts as an example in which users share a list. Its tests and `stet run --watch` need Node 22.15 or later.
+A drill that teaches cashiers produce codes in order of how often the store sells each item, and reports the share of sales that each of them could ring up.
 
-    stet run --watch    # serves it at http://127.0.0.1:8081, and shows each change that you save
-    stet test           # checks the code and runs its tests
-    stet accept         # records the stored types, before the first release and after they change
-    stet release        # writes a release of the server, with the page in it, to out/
+- **Cashiers** get an item's name on a till, and type its code. A wrong one shows what the customer would have been charged for. *My progress* has their coverage and their standing on every item.
+- **Supervisors** enter the produce or paste it from a spreadsheet, and preview a new season's counts before saving them. *Team* has each cashier's coverage, and the codes that are most worth teaching.
 
-- src/ is the server. Its routes are in src/routes.stet, and its stored data is in src/state.stet. src/access.stet says who may do what.
-- site/ is the page, which starts in site/src/app.stet.
-- The .tests files are the tests. `stet test --scripts` also starts the built server, and opens its page in Chromium.
-- Anyone can join, with a code that's mailed to their address, unless share/joining.stet says otherwise. Invitations and forgotten passwords go by mail too, so nobody learns another's password. `stet run` prints the mail.
-- Admins give roles, and can demote or disable each other. Staff can invite members and disable them.
-- package.stet limits what the server and the page can access.
-- AGENTS.md has instructions for coding agents, and names the guides to read.
+## Starting it
+    ADMIN_EMAIL=you@example.com ADMIN_PASSWORD=a-long-password stet run --watch
+
+Open http://127.0.0.1:8081 and sign in. Under *Produce*, enter your items or start from the common ones. Under *People*, invite supervisors and cashiers. `stet run` prints the mail that it would send, and so does a built server with SMTP=log. It needs Node 22.15 or later.
+
+The server also starts with no settings, but nobody can sign in until there's an admin. Admins give roles, and can demote or disable each other. To let people join as cashiers without an invitation, see share/joining.stet.
+
+## What's proved, and what's tested
+`stet prove` shows these, taking the store and the sign-in library on trust.
+
+| Proved | Only tested |
+|-|-|
+| An item is known exactly when its last two answers match its current code | Finding those two answers, against a plain model |
+| Coverage is the known items' sales over all sales, and is under 100% while an item that sells is unknown | The figures and drawings on the screens, and the team's averages |
+| A known item is never chosen while one is unknown, and an unknown one is only passed over for one that sells at least as well, unless it was one of the last two asked | That the server takes an answer only for the item that it chose |
+| A wrong code is put down to an item that has that code, whenever there is one | That the till shows it |
+| Submitting an answered prompt again changes no answer | That a first answer is accepted, and saved as it was typed |
+| No mutation changes or removes an answer, or adds any but the caller's own next one | Lost replies, two tabs, crashes and restarts |
+| Saved answers can only be opened for their owner, a supervisor or an admin | That no count or refusal tells a cashier about another's practice |
+| Only a supervisor or an admin changes the produce list or its counts | That a stale screen can't overwrite a change, and that a season or a paste is saved whole |
+
+That no two items share a code or a name is checked by the store on every change. Nothing about the page is proved, apart from how a percentage is rounded.
+
+    stet prove --thorough
+    stet test --thorough --scripts    # the scripts run the built server, and need Python 3
+
+## Reading the code
+Start with NOTES.md, which has the rules, and src/learning.stet, which has the drill's logic. src/state.stet has the saved data, and src/access.stet says who may see whose results. The other files in src/ export what the screens in site/src/ call, and both sides use share/. After changing a saved type, run `stet accept`.
+
+Every table is an extra/data_table. These parts of Stet were left:
+- The data table's `grid`, for a season's counts. Its cells open by a key or a double click, and plain fields suit a phone better. *Paste a list* takes a spreadsheet's rows.
+- `uploads`, since a pasted list needs no file.
+- `shortcuts`, since the till needs only the digits and Enter.
 
 ## Putting it online
 Stet's pages are experimental, and `stet doc KNOWN.pages` lists their known bugs.
