@@ -92,10 +92,10 @@ test "a prompt that's submitted again keeps its first answer, even after a resta
 
 test "when two cashiers each submit a prompt three times at once, each counts once" with scenarios {
   play(() => {
+    _ = open_store()
+    cashiers = [joined("ann"), joined("bo")]
+    call = Server.drill.answer(prompt_of(cashiers[0]), "4011")
     simulate(only: [], () => {
-      _ = open_store()
-      cashiers = [joined("ann"), joined("bo")]
-      call = Server.drill.answer(prompt_of(cashiers[0]), "4011")
       replies = tasks.map_index(6, i => cashiers[i % 2].send(call))
       expect replies.count(reply => not reply.is_repeat) == 2
       for cashier in cashiers { expect prompt_of(cashier).number == 2 }
