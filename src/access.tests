@@ -1,12 +1,14 @@
+import calls { Edit, Seen }
 import server/access_test { Customer }
 import server/request_search
-import server/scenarios { anonymous }
+import server/scenarios { TestClient, anonymous }
 import server/two_worlds
+import ../share/item { Details }
 import ./account { joined, signed_in }
-import ./drill { type_codes }
+import ./drill { Prompt, prompt_of, type_codes }
 import ./main { play }
-import ./people { invited }
-import ./produce { open_store }
+import ./people { id_of, invited }
+import ./produce { change_item, item_named, open_store }
 
 // This fails if a user can see or change what's another's, or use what's only for staff. It finds
 // each export by itself. What the app is meant to share is listed here.
@@ -22,7 +24,7 @@ test "each route keeps users apart" with scenarios {
 
 test "no request breaks a rule or panics" (seed: request_search.Seed) with scenarios {
   set_time_limit(5m)
-  request_search.run(play_in_open_store, seed, set_up_users)
+  request_search.run(play_in_open_store, seed, set_up_search)
 }
 
 // The first test lets a `:shared` route send anything. This one plays a scene twice, changing only
@@ -30,31 +32,42 @@ test "no request breaks a rule or panics" (seed: request_search.Seed) with scena
 test "only supervisors can tell what a cashier's email address is" with scenarios {
   set_time_limit(5m)
   two_worlds.run(play, worlds => {
-    (admin, (bo, _)) = (signed_in("admin"), invited("bo"))
+    (sue, admin, bo) = (open_store(), signed_in("admin"), joined("bo"))
     _ = worlds.secretly_either(
       owner: admin,
       outsiders: [bo, anonymous()],
       () => admin.post_call(Server.people.invite("Ann", "ann@example.com", :cashier)),
       () => admin.post_call(Server.people.invite("Ann", "amy@example.com", :cashier)),
     )
+    prompt = prompt_of(bo)
+    for outsider in [copy bo, anonymous()] { try_writes(outsider, sue, prompt) }
   })
 }
 
 test "a cashier can't tell whether another has practiced, or how it went" with scenarios {
   set_time_limit(5m)
   two_worlds.run(play, worlds => {
-    (_, ann, bo) = (open_store(), joined("ann"), joined("bo"))
+    (sue, ann, bo) = (open_store(), joined("ann"), joined("bo"))
     _ = type_codes(ann, ["4011", "4046", "4048"])
     _ = type_codes(bo, ["4046"])
-    prompt = ann.send(Server.drill.current()).prompt else panic("there's produce")
+    prompt = prompt_of(ann)
     _ = worlds.secretly(
       owner: ann,
       outsiders: [bo, anonymous()],
       () => ann.post_call(Server.drill.answer(prompt, "4011")),
     )
-    _ = bo.post_call(Server.drill.answer(prompt, "4011"))
+    for outsider in [copy bo, anonymous()] { try_writes(outsider, sue, prompt) }
     _ = type_codes(bo, ["4046"])
   })
+}
+
+// two_worlds can't make up these calls, since their arguments have to agree with what's saved.
+fn try_writes(outsider: TestClient, supervisor: TestClient, prompt: Prompt) {
+  items = supervisor.send(Server.produce.list())
+  (was, now) = (items[0].details(), Details { ..items[0].details(), weekly_sales: 1 })
+  _ = outsider.post_call(Server.drill.answer(prompt, "4011"))
+  _ = outsider.post_call(Server.produce.update(items[0].id, Edit.of(was, now)))
+  _ = outsider.post_call(Server.produce.import_rows(Seen.of(items), [now]))
 }
 
 const only_for_supervisors: List<Text> = [
@@ -91,4 +104,19 @@ fn set_up_users(name: Str) -> Customer {
     refused: [(signed_out, "/_calls/account/my_name"), (clerk, only_for_admins)],
     leavers: [(leaver, admin.new_call(Server.people.set_disabled(leaver_id, true)))],
   }
+}
+
+// A search seldom gets these writes to save by itself, since their arguments have to agree with
+// what's saved. The list is put back as it was, so that they can be replayed in any order of users.
+fn set_up_search(name: Str) -> Customer {
+  customer = set_up_users(name)
+  (admin, clerk) = (customer.staff[0], customer.staff[1])
+  limes = item_named(clerk, "Limes").details()
+  rows: List<Details> = [Details { ..limes, weekly_sales: 1 }]
+  clerk.send(Server.produce.import_rows(Seen.of(clerk.send(Server.produce.list())), rows))
+  change_item(clerk, "Limes", it => { it.weekly_sales = limes.weekly_sales })
+
+  admin.send(Server.people.invite("new-{name}", "new-{name}@example.com", :supervisor))
+  admin.send(Server.people.set_role(id_of(admin, "new-{name}"), :cashier))
+  customer
 }
