@@ -4,6 +4,7 @@ import unicode
 import server/backend { Staff, Tx, User }
 import ../share/import_plan
 import ../share/item { Details, ItemName, Listed, max_items, sort_by_sales }
+import ./meaning
 import ./state { Item, State }
 
 fn listed(id: Str, saved: Item) -> Listed {
@@ -11,12 +12,19 @@ fn listed(id: Str, saved: Item) -> Listed {
 }
 
 pub fn by_sales(db: State) -> List<Listed> {
-  var items = db.items.all().map(row => listed(row.key(), row.value()))
+  claim is_permutation(result, meaning.todays_list(db))
+  claim every i in 1..result.size { result[i - 1].weekly_sales >= result[i].weekly_sales }
+
+  var items = db.items.all().to_list().map(((id, saved)) => listed(id, saved))
   sort_by_sales(edit items)
   items
 }
 
-export query list(_user: User, db: State) -> List<Listed> { by_sales(db) }
+export query list(_user: User, db: State) -> List<Listed> {
+  claim succeeds and is_permutation(result, meaning.todays_list(db))
+
+  by_sales(db)
+}
 
 export mutation add(_: Staff, edit db: State, edit tx: Tx, details: Details) {
   if db.items.size() >= max_items {

@@ -2,6 +2,7 @@
 import server/private_rows { Private, Reader }
 import ../share/item { Listed }
 import ./learning { Card }
+import ./meaning
 import ./produce
 import ./state { Answer, State }
 
@@ -25,16 +26,49 @@ pub fn latest(db: State, reader: Reader, count: Size) -> List<Numbered> {
 
 // Returns a card for each item on the list, with the best seller first.
 pub fn cards(db: State, reader: Reader) -> List<Card> {
+  claim is_permutation(result.map(card => card.item), meaning.todays_list(db))
+  claim every card in result { card == meaning.card_of(db, reader.owner, card.item) }
+
   produce.by_sales(db).map(item => card_for(db, reader, item))
 }
 
 // Only the last two answers count, so this takes no longer as the history grows.
-pub fn card_for(db: State, reader: Reader, item: Listed) -> Card {
-  var card = Card { item }
-  for row in db.answers.all_with_key(it => it.item, (reader.owner, item.id)).reversed().limit(2) {
-    card.answers.push(opened(reader, row.value()).typed)
-    card.last_prompt = max(card.last_prompt, row.key().1)
+fn card_for(db: State, reader: Reader, item: Listed) -> Card {
+  claim result == meaning.card_of(db, reader.owner, item)
+
+  for_item = db.answers.all_with_key(it => it.item, (reader.owner, item.id))
+  last_two = for_item.reversed().limit(2).to_list()
+  prove every (key, _) in last_two {
+    key.0 == reader.owner and meaning.is_answer_for(db, reader.owner, item.id, key.1)
   }
 
-  card
+  prove if last_two.size == 2 { last_two[0].0.1 > last_two[1].0.1 }
+  prove every n: Size {
+    if meaning.is_answer_for(db, reader.owner, item.id, n) {
+      db.answers.rows_with(it => it.item, (reader.owner, item.id)).has((reader.owner, n))
+    }
+  }
+
+  prove every n: Size {
+    if meaning.is_answer_for(db, reader.owner, item.id, n) {
+      last_two.size > 0 and n <= last_two[0].0.1
+    }
+  }
+
+  prove every n: Size {
+    if meaning.is_answer_for(db, reader.owner, item.id, n) and n < last_two[0].0.1 {
+      last_two.size > 1 and n <= last_two[1].0.1
+    }
+  }
+
+  prove meaning.last_asked(db, reader.owner, item.id) == last_two.first()?.0.1
+  prove if last_two.size > 0 {
+    meaning.last_below(db, reader.owner, item.id, last_two[0].0.1) == last_two.get(1)?.0.1
+  }
+
+  Card {
+    item,
+    answers: last_two.map(((_, stored)) => opened(reader, stored).typed),
+    last_prompt: last_two.first()?.0.1 else 0,
+  }
 }

@@ -1,0 +1,56 @@
+// What the rules in NOTES.md mean, in terms of the saved rows alone. Only claims use this, so it's
+// written to be obvious and not to be fast. Keep it apart from the code that it judges.
+import server/private_rows
+import ../share/item { Code, Listed }
+import ./learning { Card }
+import ./state { Answer, State }
+
+// Every item, in order of id.
+pub spec fn todays_list(db: State) -> [Listed] {
+  db.items.entries()
+    .map(((id, it)) => Listed { id, name: it.name, code: it.code, weekly_sales: it.weekly_sales })
+}
+
+// ## A cashier's answers
+
+pub spec fn saved_answer(db: State, cashier: Str, number: Size) -> Answer? {
+  stored = try db.answers.row((cashier, number))
+  copy try stored.read(private_rows.read_as(stored.owner))
+}
+
+pub spec fn is_answer_for(db: State, cashier: Str, item_id: Str, number: Size) -> Bool {
+  saved_answer(db, cashier, number)?.item_id == item_id
+}
+
+// The number of their last answer for an item, of those that are numbered below `end`.
+pub spec fn last_below(db: State, cashier: Str, item_id: Str, end: Int) -> Size? {
+  require 0 <= end <= Size.largest() + 1
+  decreases end
+  claim if result is some(last) { last < end and is_answer_for(db, cashier, item_id, last) }
+  claim every number: Size {
+    if number < end and is_answer_for(db, cashier, item_id, number) {
+      result is some(last) and number <= last
+    }
+  }
+
+  if end == 0 { return none }
+  if is_answer_for(db, cashier, item_id, end - 1) { return end - 1 }
+  last_below(db, cashier, item_id, end - 1)
+}
+
+pub spec fn last_asked(db: State, cashier: Str, item_id: Str) -> Size? {
+  last_below(db, cashier, item_id, Size.largest() + 1)
+}
+
+pub spec fn typed_at(db: State, cashier: Str, number: Size) -> Code? {
+  (try saved_answer(db, cashier, number)).typed
+}
+
+// The item, with that cashier's own last two answers for it.
+pub spec fn card_of(db: State, cashier: Str, item: Listed) -> Card {
+  last = last_asked(db, cashier, item.id) else return Card { item }
+  newest = typed_at(db, cashier, last)
+  previous = last_below(db, cashier, item.id, last)
+    else return Card { item, answers: [newest], last_prompt: last }
+  Card { item, answers: [newest, typed_at(db, cashier, previous)], last_prompt: last }
+}
