@@ -5,6 +5,7 @@ import server/private_rows { Private }
 import ../share/item { Code }
 import ./access
 import ./learning { Card, Coverage, Outcome }
+import ./meaning
 import ./results
 import ./state { Answer, State }
 
@@ -28,6 +29,8 @@ pub data Feedback { name: Text, code: Text, typed: Text?, outcome: Outcome, is_r
 const lines_shown = 5
 
 export query current(user: User, db: State) -> Drill {
+  claim succeeds and meaning.is_coverage_of(db, user.id, result.coverage)
+
   reader = access.results_of(user, user.id)
   cards = results.cards(db, reader)
   answered = results.answered(db, reader)

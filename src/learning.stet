@@ -49,6 +49,7 @@ pub data Coverage { known_sales: Int, all_sales: Int, known_items: Int, all_item
 pub fn coverage(cards: [Card]) -> Coverage {
   claim result.known_sales == cards.filter(it => it.is_known()).sum(it => it.item.weekly_sales)
   claim result.all_sales == cards.sum(it => it.item.weekly_sales)
+  claim result.known_items == cards.count(it => it.is_known()) and result.all_items == cards.size
 
   // Nobody is said to handle more than the store sells, or all of it while they'd miss a sale.
   claim 0 <= result.known_sales <= result.all_sales

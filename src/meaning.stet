@@ -2,7 +2,7 @@
 // written to be obvious and not to be fast. Keep it apart from the code that it judges.
 import server/private_rows
 import ../share/item { Code, Listed }
-import ./learning { Card }
+import ./learning { Card, Coverage }
 import ./state { Answer, State }
 
 // Every item, in order of id.
@@ -53,4 +53,28 @@ pub spec fn card_of(db: State, cashier: Str, item: Listed) -> Card {
   previous = last_below(db, cashier, item.id, last)
     else return Card { item, answers: [newest], last_prompt: last }
   Card { item, answers: [newest, typed_at(db, cashier, previous)], last_prompt: last }
+}
+
+// ## Coverage
+
+pub spec fn knows(db: State, cashier: Str, item: Listed) -> Bool {
+  last_asked(db, cashier, item.id) is some(last)
+    and last_below(db, cashier, item.id, last) is some(previous)
+    and typed_at(db, cashier, last) == some(item.code)
+    and typed_at(db, cashier, previous) == some(item.code)
+}
+
+pub spec fn known_sales(db: State, cashier: Str) -> Int {
+  todays_list(db).filter(item => knows(db, cashier, item)).sum(item => item.weekly_sales)
+}
+
+pub spec fn known_items(db: State, cashier: Str) -> Int {
+  todays_list(db).count(item => knows(db, cashier, item))
+}
+
+pub spec fn is_coverage_of(db: State, cashier: Str, shown: Coverage) -> Bool {
+  shown.known_sales == known_sales(db, cashier)
+    and shown.all_sales == todays_list(db).sum(item => item.weekly_sales)
+    and shown.known_items == known_items(db, cashier)
+    and shown.all_items == db.items.size()
 }

@@ -3,9 +3,13 @@ import calls
 import fields
 import server/backend { User }
 import server/private_rows { Reader }
+import ../share/item { Listed }
 import ./access
 import ./learning { Card, Coverage, Standing }
+import ./meaning
+import ./produce
 import ./results
+import ./roles { Role }
 import ./state { State }
 
 pub data ItemProgress {
@@ -28,25 +32,67 @@ pub data Report {
   items: List<ItemProgress>,
 }
 
-export query mine(user: User, db: State) -> Report { report(db, access.results_of(user, user.id)) }
+// The report has this person's coverage, and says of every item whether they know it.
+pub spec fn is_report_of(db: State, cashier: Str, items: [Listed], shown: Report) -> Bool {
+  db.names.row(cashier) == some(shown.name)
+    and meaning.is_coverage_of(db, cashier, shown.coverage)
+    and shown.answered == db.answers.count_under(cashier)
+    and shown.items.size == items.size
+    and every position, item in items {
+      is_about(shown.items[position], item)
+        and (shown.items[position].standing is :known) == meaning.knows(db, cashier, item)
+    }
+}
+
+spec fn is_about(line: ItemProgress, item: Listed) -> Bool {
+  line.id == item.id
+    and line.name == item.name
+    and line.code == item.code
+    and line.weekly_sales == item.weekly_sales
+}
+
+export query mine(user: User, db: State) -> Report {
+  claim succeeds == db.names.has(user.id)
+  claim if succeeds and produce.by_sales(db) returns items {
+    is_report_of(db, user.id, items, result)
+  }
+
+  report(db, access.results_of(user, user.id))
+}
 
 export query of_cashier(user: User, db: State, id: Text) -> Report {
+  claim succeeds == (db.names.has(id) and (id == user.id or user.role >= Role.supervisor.rank()))
+  claim if succeeds and produce.by_sales(db) returns items { is_report_of(db, id, items, result) }
+
   report(db, access.results_of(user, id))
 }
 
 pub fn report(db: State, reader: Reader) -> Report {
+  claim succeeds == db.names.has(reader.owner)
+  claim if succeeds and produce.by_sales(db) returns items {
+    is_report_of(db, reader.owner, items, result)
+  }
+
   name = db.names.get(reader.owner) else fail calls.not_found("There's no such cashier.")
   cards = results.cards(db, reader)
+  lines = cards.map(card => item_progress(db, card))
+  prove every position, card in cards {
+    is_about(lines[position], card.item)
+      and (lines[position].standing is :known) == meaning.knows(db, reader.owner, card.item)
+  }
+
   Report {
     name,
     coverage: learning.coverage(cards),
     answered: results.answered(db, reader),
     last_practiced: results.latest(db, reader, 1).first()?.answer.at,
-    items: cards.map(card => item_progress(db, card)),
+    items: lines,
   }
 }
 
 fn item_progress(db: State, card: Card) -> ItemProgress {
+  claim is_about(result, card.item) and (result.standing is :known) == card.is_known()
+
   ItemProgress {
     id: card.item.id,
     name: card.item.name,
