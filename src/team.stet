@@ -2,11 +2,14 @@
 import fields
 import unicode
 import server/backend { Staff, User }
+import server/saved_state
+import ../share/item { Listed }
 import ./access
+import ./meaning
 import ./produce
 import ./progress { Report }
 import ./roles { Role }
-import ./state { database }
+import ./state { database, State }
 
 pub data Cashier {
   key id: Text,
@@ -33,19 +36,78 @@ pub data TeamItem {
 pub data Team { cashiers: List<Cashier>, items: List<TeamItem> }
 
 export query overview(staff: Staff) -> Team {
+  claim if succeeds {
+    any saved_state.Database<State>.state(_) returned db {
+      any working_cashiers() returned ids { is_team_of(db, ids, result) }
+    }
+  }
+
   db = database.state()
+  team_of(db, User.of_staff(staff), working_cashiers())
+}
+
+// Each of these cashiers is listed with their own coverage, and each item with how many know it.
+spec fn is_team_of(db: State, ids: [Text], shown: Team) -> Bool {
+  is_permutation(shown.cashiers.map(it => it.id), ids)
+    and (every cashier in shown.cashiers { has_true_figures(db, cashier) })
+    and shown.items.size == db.items.size()
+    and shown.items.sum(it => it.weekly_sales) == meaning.todays_list(db).sum(it => it.weekly_sales)
+    and every item in meaning.todays_list(db) {
+      any line in shown.items { is_line_for(db, ids, item, line) }
+    }
+}
+
+spec fn has_true_figures(db: State, cashier: Cashier) -> Bool {
+  db.names.row(cashier.id) == some(cashier.name)
+    and cashier.known_sales == meaning.known_sales(db, cashier.id)
+    and cashier.known_items == meaning.known_items(db, cashier.id)
+    and cashier.answered == db.answers.count_under(cashier.id)
+}
+
+spec fn is_line_for(db: State, ids: [Text], item: Listed, line: TeamItem) -> Bool {
+  line.id == item.id
+    and line.name == item.name
+    and line.code == item.code
+    and line.weekly_sales == item.weekly_sales
+    and line.known_by == ids.count(id => meaning.knows(db, id, item))
+}
+
+fn team_of(db: State, viewer: User, ids: [Text]) -> Team {
+  claim if viewer.role >= Role.supervisor.rank() and ids.all(id => db.names.has(id)) { succeeds }
+  claim if succeeds { is_team_of(db, ids, result) }
+
+  listed = produce.by_sales(db)
   var cashiers = List<Cashier>(), reports = List<Report>()
-  for id in working_cashiers() {
-    report = progress.report(db, access.results_of(User.of_staff(staff), id))
+  for done, id in ids {
+    invariant cashiers.map(it => it.id) == ids[..done] and reports.size == done
+    invariant every cashier in cashiers { has_true_figures(db, cashier) }
+    invariant every i, report in reports { progress.is_report_of(db, ids[i], listed, report) }
+
+    report = progress.report(db, access.results_of(viewer, id))
     cashiers.push(summary(id, report))
     reports.push(report)
   }
 
+  spec unsorted = cashiers
   cashiers.sort_by(it => (-it.known_sales, unicode.name_key(it.name)))
+  proof permutation_map(cashiers, unsorted, it => it.id)
 
   // Every report lists the items in this same order.
   var items = List<TeamItem>()
-  for position, item in produce.by_sales(db) {
+  for position, item in listed {
+    invariant items.size == position
+    invariant every i, line in items { is_line_for(db, ids, listed[i], line) }
+    invariant items.sum(it => it.weekly_sales) == listed[..position].sum(it => it.weekly_sales)
+
+    prove every i, report in reports {
+      (report.items[position].standing is :known) == meaning.knows(db, ids[i], item)
+    }
+
+    prove every n in 0..=ids.size {
+      reports[..n].count(it => it.items[position].standing is :known)
+        == ids[..n].count(id => meaning.knows(db, id, item))
+    }
+
     items.push(TeamItem {
       id: item.id,
       name: item.name,
