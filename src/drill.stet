@@ -28,12 +28,23 @@ pub data Feedback { name: Text, code: Text, typed: Text?, outcome: Outcome, is_r
 
 const lines_shown = 5
 
+// The prompt has the cashier's next number, and names an item of today's that may be asked next.
+spec fn is_due(db: State, cashier: Str, prompt: Prompt) -> Bool {
+  prompt.number == db.answers.count_under(cashier) + 1
+    and meaning.listed_as(db, prompt.item_id) is some(item)
+    and prompt.name == item.name
+    and meaning.may_be_asked(db, cashier, item)
+}
+
 export query current(user: User, db: State) -> Drill {
   claim succeeds and meaning.is_coverage_of(db, user.id, result.coverage)
+  claim succeeds and (result.prompt is none) == (db.items.size() == 0)
+  claim if succeeds and result.prompt is some(prompt) { is_due(db, user.id, prompt) }
 
   reader = access.results_of(user, user.id)
   cards = results.cards(db, reader)
   answered = results.answered(db, reader)
+  proof chooses_what_is_due(db, user.id, cards, answered)
   var unknown = cards.filter(card => not card.is_known())
   unknown.truncate(lines_shown)
   Drill {
@@ -105,5 +116,25 @@ fn feedback(saved: Answer, is_repeat: Bool) -> Feedback {
     typed: saved.typed,
     outcome: saved.outcome,
     is_repeat,
+  }
+}
+
+proof fn chooses_what_is_due(db: State, cashier: Str, cards: [Card], answered: Size) {
+  require is_permutation(cards.map(card => card.item), meaning.todays_list(db))
+  require every card in cards { card == meaning.card_of(db, cashier, card.item) }
+  require answered == db.answers.count_under(cashier)
+  claim cards.size == db.items.size()
+  claim if learning.next_card(cards, answered) is some(next) {
+    meaning.listed_as(db, cards[next].item.id) == some(cards[next].item)
+      and meaning.may_be_asked(db, cashier, cards[next].item)
+  }
+
+  if learning.next_card(cards, answered) is some(next) {
+    prove every card in cards { card.is_known() == meaning.knows(db, cashier, card.item) }
+    prove every card in cards {
+      meaning.may_go_before(db, cashier, cards[next].item, card.item)
+    }
+
+    prove meaning.todays_list(db).has(cards[next].item)
   }
 }

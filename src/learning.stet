@@ -92,6 +92,13 @@ pub fn next_card(cards: [Card], answered: Size) -> Size? {
     }
   }
 
+  // If the only unknown items have just been asked, they take turns.
+  claim every card in cards {
+    if result is some(next) and not card.is_known() and cards[next].is_resting(answered) {
+      cards[next].last_prompt <= card.last_prompt
+    }
+  }
+
   // Once everything is known, the item that has waited longest is reviewed.
   claim every card in cards {
     if result is some(next) and cards[next].is_known() {

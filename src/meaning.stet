@@ -11,6 +11,11 @@ pub spec fn todays_list(db: State) -> [Listed] {
     .map(((id, it)) => Listed { id, name: it.name, code: it.code, weekly_sales: it.weekly_sales })
 }
 
+pub spec fn listed_as(db: State, id: Str) -> Listed? {
+  saved = try db.items.row(id)
+  Listed { id, name: saved.name, code: saved.code, weekly_sales: saved.weekly_sales }
+}
+
 // ## A cashier's answers
 
 pub spec fn saved_answer(db: State, cashier: Str, number: Size) -> Answer? {
@@ -77,4 +82,31 @@ pub spec fn is_coverage_of(db: State, cashier: Str, shown: Coverage) -> Bool {
     and shown.all_sales == todays_list(db).sum(item => item.weekly_sales)
     and shown.known_items == known_items(db, cashier)
     and shown.all_items == db.items.size()
+}
+
+// ## The next item
+
+// Prompts are numbered from 1, so 0 means never.
+spec fn asked_at(db: State, cashier: Str, item: Listed) -> Size {
+  last_asked(db, cashier, item.id) else 0
+}
+
+spec fn is_one_of_last_two(db: State, cashier: Str, item: Listed) -> Bool {
+  asked_at(db, cashier, item) >= max(1, db.answers.count_under(cashier) - 1)
+}
+
+// Whether `item` may be asked while `other` waits.
+pub spec fn may_go_before(db: State, cashier: Str, item: Listed, other: Listed) -> Bool {
+  has_waited_as_long = asked_at(db, cashier, item) <= asked_at(db, cashier, other)
+  if knows(db, cashier, item) { return knows(db, cashier, other) and has_waited_as_long }
+  if knows(db, cashier, other) { return true }
+  if is_one_of_last_two(db, cashier, item) {
+    return is_one_of_last_two(db, cashier, other) and has_waited_as_long
+  }
+
+  is_one_of_last_two(db, cashier, other) or item.weekly_sales >= other.weekly_sales
+}
+
+pub spec fn may_be_asked(db: State, cashier: Str, item: Listed) -> Bool {
+  every other in todays_list(db) { may_go_before(db, cashier, item, other) }
 }
