@@ -57,11 +57,41 @@ export query current(user: User, db: State) -> Drill {
 
 // `typed` is none for "I don't know".
 export mutation answer(edit db: State, edit tx: Tx, prompt: Prompt, typed: Code?) -> Feedback {
+  spec cashier = (old tx).user_id
+  spec key = (cashier, prompt.number)
+  spec is_first = (old db.answers).row(key) is none
+
   // Submitting one prompt twice counts once, and the first answer stands.
-  spec key = ((old tx).user_id, prompt.number)
   claim db.answers.differs_only_at(old db.answers, key)
-  claim if (old db.answers).row(key) is not none { identical(db.answers, old db.answers) }
-  claim if succeeds { db.answers.row(key) is not none }
+  claim if fails or not is_first { identical(db.answers, old db.answers) }
+  claim if not is_first { succeeds }
+
+  // A first answer is accepted exactly when it's for the prompt that the practice screen is given.
+  claim every user: User {
+    if is_first and user.id == cashier and current(user, old db) returns shown {
+      succeeds == (shown.prompt == some(prompt))
+    }
+  }
+
+  // It's saved as it was typed, against the item that was due.
+  claim if succeeds and is_first {
+    is_due(old db, cashier, prompt)
+      and meaning.listed_as(old db, prompt.item_id) is some(item)
+      and meaning.saved_answer(db, cashier, prompt.number) is some(saved)
+      and (saved.item_id, saved.name, saved.code) == (item.id, item.name, item.code)
+      and saved.typed == typed
+      and meaning.is_outcome_of(old db, item, typed, saved.outcome)
+  }
+
+  // The cashier is told about the answer that counts.
+  claim if succeeds {
+    meaning.saved_answer(db, cashier, prompt.number) is some(saved)
+      and result.name == saved.name
+      and result.code == saved.code
+      and result.typed == saved.typed
+      and result.outcome == saved.outcome
+      and result.is_repeat == not is_first
+  }
 
   reader = access.own_results(tx)
   if results.answer_to(db, reader, prompt.number) is some(first) {
@@ -69,7 +99,10 @@ export mutation answer(edit db: State, edit tx: Tx, prompt: Prompt, typed: Code?
   }
 
   cards = results.cards(db, reader)
-  due = check_is_due(cards, results.answered(db, reader), prompt)
+  answered = results.answered(db, reader)
+  proof chooses_what_is_due(db, cashier, cards, answered)
+  due = check_is_due(cards, answered, prompt)
+  proof judges_by_todays_list(db, cards, cards[due], typed)
   item = cards[due].item
   saved = Answer {
     item_id: item.id,
@@ -119,6 +152,8 @@ fn feedback(saved: Answer, is_repeat: Bool) -> Feedback {
   }
 }
 
+// ## Steps for the proofs above
+
 proof fn chooses_what_is_due(db: State, cashier: Str, cards: [Card], answered: Size) {
   require is_permutation(cards.map(card => card.item), meaning.todays_list(db))
   require every card in cards { card == meaning.card_of(db, cashier, card.item) }
@@ -137,4 +172,12 @@ proof fn chooses_what_is_due(db: State, cashier: Str, cards: [Card], answered: S
 
     prove meaning.todays_list(db).has(cards[next].item)
   }
+}
+
+proof fn judges_by_todays_list(db: State, cards: [Card], asked: Card, typed: Code?) {
+  require is_permutation(cards.map(card => card.item), meaning.todays_list(db))
+  claim meaning.is_outcome_of(db, asked.item, typed, learning.judge(cards, asked, typed))
+
+  prove every card in cards { meaning.todays_list(db).has(card.item) }
+  prove every item in meaning.todays_list(db) { cards.map(card => card.item).has(item) }
 }

@@ -133,6 +133,12 @@ pub fn judge(cards: [Card], asked: Card, typed: Code?) -> Outcome {
   claim (result is :right | :learned) == (typed == some(asked.item.code))
   claim (result is :passed) == (typed is none)
 
+  // A cashier is only told that they've learned an item if this answer is what makes it known.
+  claim (result is :learned)
+    == (typed == some(asked.item.code)
+      and asked.answers.first() == some(typed)
+      and not asked.is_known())
+
   // A wrong code names an item that has that code, whenever there is one.
   claim if result is :charged_for(name) {
     cards.any(it => typed == some(it.item.code) and it.item.name == name)

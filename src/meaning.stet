@@ -2,7 +2,7 @@
 // written to be obvious and not to be fast. Keep it apart from the code that it judges.
 import server/private_rows
 import ../share/item { Code, Listed }
-import ./learning { Card, Coverage }
+import ./learning { Card, Coverage, Outcome }
 import ./state { Answer, State }
 
 // Every item, in order of id.
@@ -109,4 +109,17 @@ pub spec fn may_go_before(db: State, cashier: Str, item: Listed, other: Listed) 
 
 pub spec fn may_be_asked(db: State, cashier: Str, item: Listed) -> Bool {
   every other in todays_list(db) { may_go_before(db, cashier, item, other) }
+}
+
+// ## What comes of an answer
+
+// A wrong code is put down to one of today's items that has that code, whenever there is one.
+pub spec fn is_outcome_of(db: State, item: Listed, typed: Code?, outcome: Outcome) -> Bool {
+  code = typed else return outcome is :passed
+  if code == item.code { return outcome is :right | :learned }
+  match outcome {
+    :charged_for(name) => todays_list(db).any(other => other.code == code and other.name == name)
+    :no_such_code => todays_list(db).all(other => other.code != code)
+    else => false
+  }
 }
