@@ -9,10 +9,60 @@ pub data Change { before: Listed?, after: Details }
 // `changes` leaves out the rows that match their item already.
 pub data Plan { changes: List<Change> = [], problems: List<Text> = [] }
 
+pub spec fn is_same_name(a: Str, b: Str) -> Bool { unicode.name_key(a) == unicode.name_key(b) }
+
+// The change gives the row's code and count to the item that has its name, or else adds the row.
+pub spec fn is_change_for(items: [Listed], row: Details, change: Change) -> Bool {
+  match change.before {
+    some(item) => items.has(item)
+      and is_same_name(item.name, row.name)
+      and change.after == Details { ..row, name: item.name }
+    none => change.after == row and every item in items { not is_same_name(item.name, row.name) }
+  }
+}
+
+pub spec fn matches_already(item: Listed, row: Details) -> Bool {
+  is_same_name(item.name, row.name)
+    and item.code == row.code
+    and item.weekly_sales == row.weekly_sales
+}
+
+pub spec fn has_each_name_once(rows: [Details]) -> Bool {
+  every i in 0..rows.size {
+    every j in 0..i { not is_same_name(rows[i].name, rows[j].name) }
+  }
+}
+
+// The changes do all that the rows ask for, and nothing else.
+pub spec fn are_changes_for(items: [Listed], rows: [Details], changes: [Change]) -> Bool {
+  (every change in changes {
+    any row in rows { is_change_for(items, row, change) }
+  })
+    and every row in rows {
+      (any change in changes { is_change_for(items, row, change) })
+        or any item in items { matches_already(item, row) }
+    }
+}
+
 pub fn plan(items: [Listed], rows: [Details]) -> Plan {
+  claim if result.problems.is_empty() {
+    has_each_name_once(rows) and are_changes_for(items, rows, result.changes)
+  }
+
   var unnamed = Map.of(items, it => (unicode.name_key(it.name), copy it))
   var names = Set<Text>(), planned = Plan {}
-  for row in rows {
+  for done, row in rows {
+    invariant every key, it in unnamed { items.has(it) and key == unicode.name_key(it.name) }
+    invariant every it in items {
+      unnamed.has(unicode.name_key(it.name)) or names.has(unicode.name_key(it.name))
+    }
+
+    invariant every i in 0..done { names.has(unicode.name_key(rows[i].name)) }
+    invariant if planned.problems.is_empty() { has_each_name_once(rows[..done]) }
+    invariant if planned.problems.is_empty() {
+      are_changes_for(items, rows[..done], planned.changes)
+    }
+
     name_key = unicode.name_key(row.name)
     if names.has(name_key) { planned.problems.push("{row.name} is listed twice.") }
     names.add(name_key)

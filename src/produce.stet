@@ -2,7 +2,7 @@
 import calls { Edit, Seen }
 import unicode
 import server/backend { Staff, Tx, User }
-import ../share/import_plan
+import ../share/import_plan { Change }
 import ../share/item { Details, ItemName, Listed, max_items, sort_by_sales }
 import ./meaning
 import ./state { Item, State }
@@ -54,6 +54,23 @@ export mutation import_rows(
   seen: Seen<List<Listed>>,
   rows: List<Details>,
 ) {
+  // Every row's code and count are saved, under its name.
+  claim if succeeds {
+    every row in rows {
+      any id: Text { is_saved_from(row, (old db.items).row(id), db.items.row(id)) }
+    }
+  }
+
+  // Nothing else changes, and nothing is removed.
+  claim every id: Text {
+    db.items.row(id) == (old db.items).row(id)
+      or any row in rows { is_saved_from(row, (old db.items).row(id), db.items.row(id)) }
+  }
+
+  claim identical(db.answers, old db.answers)
+  claim if fails { identical(db, old db) }
+  claim if succeeds { is_permutation(seen.value, meaning.todays_list(old db)) }
+
   items = by_sales(db)
   seen.check_unchanged(
     items,
@@ -61,10 +78,58 @@ export mutation import_rows(
   )
   plan = import_plan.plan(items, rows)
   if plan.problems.first() is some(problem) { fail calls.invalid(problem) }
-  for change in plan.changes {
-    id = change.before?.id else tx.new_id()
-    db.items.put(id, to_item(change.after))
+  prove every it in items { meaning.listed_as(db, it.id) == some(it) }
+  apply(edit db, edit tx, items, rows, plan.changes)
+}
+
+fn apply(edit db: State, edit tx: Tx, items: [Listed], rows: [Details], changes: [Change]) {
+  proved require every it in items { meaning.listed_as(db, it.id) == some(it) }
+  proved require import_plan.has_each_name_once(rows)
+  proved require import_plan.are_changes_for(items, rows, changes)
+  claim every row in rows {
+    any id: Text { is_saved_from(row, (old db.items).row(id), db.items.row(id)) }
   }
+
+  claim every id: Text {
+    db.items.row(id) == (old db.items).row(id)
+      or any row in rows { is_saved_from(row, (old db.items).row(id), db.items.row(id)) }
+  }
+
+  for done, change in changes {
+    invariant every id: Text {
+      db.items.row(id) == (old db.items).row(id)
+        or any row in rows { is_saved_from(row, (old db.items).row(id), db.items.row(id)) }
+    }
+
+    invariant every row in rows {
+      every i in 0..done {
+        if import_plan.is_change_for(items, row, changes[i]) {
+          any id: Text { is_saved_from(row, (old db.items).row(id), db.items.row(id)) }
+        }
+      }
+    }
+
+    if change.before is some(it) {
+      db.items.put(it.id, Item {
+        name: it.name,
+        code: change.after.code,
+        weekly_sales: change.after.weekly_sales,
+      })
+    } else {
+      db.items.insert(tx.new_id(), to_item(change.after))
+    }
+  }
+}
+
+// The row updated an item that had its name, which is kept as it was written, or else added one.
+spec fn is_saved_from(row: Details, was: Item?, now: Item?) -> Bool {
+  saved = now else return false
+  has_its_name = match was {
+    some(it) => import_plan.is_same_name(it.name, row.name) and saved.name == it.name
+    none => saved.name == unicode.trim(row.name)
+  }
+
+  has_its_name and saved.code == row.code and saved.weekly_sales == row.weekly_sales
 }
 
 // Returns the item as it was saved. The indexes would refuse a clash too, but couldn't say which
