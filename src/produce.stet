@@ -27,19 +27,57 @@ export query list(_user: User, db: State) -> List<Listed> {
 }
 
 export mutation add(_: Staff, edit db: State, edit tx: Tx, details: Details) {
+  claim if (old db.items).size() >= max_items { fails }
+  claim if (old db.items).size() < max_items
+      and (every id: Text { not clashes_at(old db, id, details) }) {
+    succeeds
+  }
+
+  claim if succeeds {
+    any id: Text {
+      (old db.items).row(id) is none
+        and is_saved_as(details, db.items.row(id))
+        and db.items.differs_only_at(old db.items, id)
+    }
+  }
+
   if db.items.size() >= max_items {
     fail calls.invalid("The list is full. Remove an item that you no longer sell.")
   }
 
-  _ = save(edit db, tx.new_id(), details)
+  id = tx.new_id()
+  db.items.insert(id, checked_item(db, id, details))
 }
 
 export mutation update(_: Staff, edit db: State, id: Text, change: Edit<Details>) -> Details {
+  // An edit is saved, as it was entered, exactly when it isn't stale and clashes with no other
+  // item.
+  claim every seen: Details {
+    every entered: Details {
+      if identical(change, Edit.of(seen, entered)) {
+        succeeds
+            == (is_current(old db, id, seen)
+              and every other: Text { other == id or not clashes_at(old db, other, entered) })
+          and (fails or is_saved_as(entered, db.items.row(id)))
+      }
+    }
+  }
+
+  claim db.items.differs_only_at(old db.items, id)
+
   saved = db.items.get(id) else fail calls.not_found("Someone has removed that item.")
-  save(edit db, id, change.over(listed(id, saved).details()))
+  item = checked_item(db, id, change.over(listed(id, saved).details()))
+  db.items.put(id, item)
+  listed(id, item).details()
 }
 
 export mutation remove(_: Staff, edit db: State, seen: Seen<Listed>) {
+  // Only the item that was shown is removed, and only if it's still as it was shown.
+  spec was = meaning.listed_as(old db, seen.value.id)
+  claim succeeds == (was is none or was == some(seen.value))
+  claim if succeeds { db.items.row(seen.value.id) is none } else { identical(db, old db) }
+  claim db.items.differs_only_at(old db.items, seen.value.id)
+
   id = seen.value.id
   saved = db.items.get(id) else return
   seen.check_unchanged(listed(id, saved))
@@ -132,9 +170,12 @@ spec fn is_saved_from(row: Details, was: Item?, now: Item?) -> Bool {
   has_its_name and saved.code == row.code and saved.weekly_sales == row.weekly_sales
 }
 
-// Returns the item as it was saved. The indexes would refuse a clash too, but couldn't say which
-// item it's with.
-fn save(edit db: State, id: Str, details: Details) -> Details {
+// Returns the item to save under this id. The indexes would refuse a clash too, but couldn't say
+// which item it's with.
+fn checked_item(db: State, id: Str, details: Details) -> Item {
+  claim succeeds == every other: Text { other == id or not clashes_at(db, other, details) }
+  claim if succeeds { is_saved_as(details, result) }
+
   item = to_item(details)
   if db.items.find(it => it.name, unicode.name_key(item.name)) is some((other_id, other))
       and other_id != id {
@@ -145,11 +186,30 @@ fn save(edit db: State, id: Str, details: Details) -> Details {
     fail calls.invalid("{item.code} is already the code for {other.name}.", field: "code")
   }
 
-  db.items.put(id, item)
-  listed(id, item).details()
+  item
 }
 
 fn to_item(details: Details) -> Item {
   name = ItemName.of("{unicode.trim(details.name)}") else panic("a name isn't blank")
   Item { name, code: details.code, weekly_sales: details.weekly_sales }
+}
+
+spec fn is_saved_as(details: Details, row: Item?) -> Bool {
+  row is some(saved)
+    and saved.name == unicode.trim(details.name)
+    and saved.code == details.code
+    and saved.weekly_sales == details.weekly_sales
+}
+
+spec fn is_current(db: State, id: Str, seen: Details) -> Bool {
+  db.items.row(id) is some(saved)
+    and saved.name == seen.name
+    and saved.code == seen.code
+    and saved.weekly_sales == seen.weekly_sales
+}
+
+spec fn clashes_at(db: State, id: Str, details: Details) -> Bool {
+  db.items.row(id) is some(saved)
+    and (saved.code == details.code
+      or import_plan.is_same_name(saved.name, unicode.trim(details.name)))
 }
