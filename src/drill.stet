@@ -30,7 +30,7 @@ const lines_shown = 5
 
 // The prompt has the cashier's next number, and names an item of today's that may be asked next.
 spec fn is_due(db: State, cashier: Str, prompt: Prompt) -> Bool {
-  prompt.number == db.answers.count_under(cashier) + 1
+  prompt.number == meaning.answer_count(db, cashier) + 1
     and meaning.listed_as(db, prompt.item_id) is some(item)
     and prompt.name == item.name
     and meaning.may_be_asked(db, cashier, item)
@@ -157,7 +157,7 @@ fn feedback(saved: Answer, is_repeat: Bool) -> Feedback {
 proof fn chooses_what_is_due(db: State, cashier: Str, cards: [Card], answered: Size) {
   require is_permutation(cards.map(card => card.item), meaning.todays_list(db))
   require every card in cards { card == meaning.card_of(db, cashier, card.item) }
-  require answered == db.answers.count_under(cashier)
+  require answered == meaning.answer_count(db, cashier)
   claim cards.size == db.items.size()
   claim if learning.next_card(cards, answered) is some(next) {
     meaning.listed_as(db, cards[next].item.id) == some(cards[next].item)

@@ -18,6 +18,8 @@ pub spec fn listed_as(db: State, id: Str) -> Listed? {
 
 // ## A cashier's answers
 
+pub spec fn answer_count(db: State, cashier: Str) -> Int { db.answers.count_in(:under(cashier)) }
+
 pub spec fn saved_answer(db: State, cashier: Str, number: Size) -> Answer? {
   stored = try db.answers.row((cashier, number))
   copy try stored.read(private_rows.read_as(stored.owner))
@@ -92,7 +94,7 @@ spec fn asked_at(db: State, cashier: Str, item: Listed) -> Size {
 }
 
 spec fn is_one_of_last_two(db: State, cashier: Str, item: Listed) -> Bool {
-  asked_at(db, cashier, item) >= max(1, db.answers.count_under(cashier) - 1)
+  asked_at(db, cashier, item) >= max(1, answer_count(db, cashier) - 1)
 }
 
 // Whether `item` may be asked while `other` waits.

@@ -36,7 +36,7 @@ pub data Report {
 pub spec fn is_report_of(db: State, cashier: Str, items: [Listed], shown: Report) -> Bool {
   db.names.row(cashier) == some(shown.name)
     and meaning.is_coverage_of(db, cashier, shown.coverage)
-    and shown.answered == db.answers.count_under(cashier)
+    and shown.answered == meaning.answer_count(db, cashier)
     and shown.items.size == items.size
     and every position, item in items {
       is_about(shown.items[position], item)

@@ -20,8 +20,17 @@ pub fn answer_to(db: State, reader: Reader, number: Size) -> Answer? {
 
 // The newest comes first.
 pub fn latest(db: State, reader: Reader, count: Size) -> List<Numbered> {
-  newest_first = db.answers.all().under(reader.owner).reversed().limit(count)
-  newest_first.map(row => Numbered { number: row.key().1, answer: opened(reader, row.value()) })
+  spec total = meaning.answer_count(db, reader.owner)
+  claim result.size == min(count, total)
+  claim every i, it in result {
+    it.number == total - i and meaning.saved_answer(db, reader.owner, it.number) == some(it.answer)
+  }
+
+  last = answered(db, reader)
+  List.filled_by(min(count, last), i => Numbered {
+    number: last - i,
+    answer: answer_to(db, reader, last - i) else panic("prompts are answered in order"),
+  })
 }
 
 // Returns a card for each item on the list, with the best seller first.

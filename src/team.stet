@@ -61,7 +61,7 @@ spec fn has_true_figures(db: State, cashier: Cashier) -> Bool {
   db.names.row(cashier.id) == some(cashier.name)
     and cashier.known_sales == meaning.known_sales(db, cashier.id)
     and cashier.known_items == meaning.known_items(db, cashier.id)
-    and cashier.answered == db.answers.count_under(cashier.id)
+    and cashier.answered == meaning.answer_count(db, cashier.id)
 }
 
 spec fn is_line_for(db: State, ids: [Text], item: Listed, line: TeamItem) -> Bool {
