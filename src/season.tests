@@ -1,3 +1,4 @@
+import tasks
 import test_tabs { css }
 import server/scenarios { TestClient, becomes_true, kill, start, wait }
 import ./account { signed_in }
@@ -96,5 +97,51 @@ test "cashiers are told when a count last changed, wherever it was changed"
     change_item(sue, "Garlic", it => { it.weekly_sales = 60 })
     wait(2h)
     expect ann.open_tab("/").is_visible("Sales counts updated 2 hours ago")
+  })
+}
+
+// Both of these give every item a count of `count`.
+fn season_call(sue: TestClient, count: WeeklySales) -> calls.ExportCall<Counts> {
+  seen = sue.send(Server.season.counts())
+  lines = seen.lines.map(it => Count { ..it, weekly_sales: count })
+  Server.season.save(Edit.of(seen, Counts { ..seen, lines }))
+}
+
+fn paste_call(sue: TestClient, count: WeeklySales) -> calls.ExportCall<()> {
+  items = sue.send(Server.produce.list())
+  rows = items.map(it => item.Details { ..it.details(), weekly_sales: count })
+  Server.produce.import_rows(calls.Seen.of(items), rows)
+}
+
+fn counts_of(client: TestClient) -> List<Int> {
+  client.send(Server.produce.list()).map(it => it.weekly_sales)
+}
+
+test "of two seasons and a paste that are saved at once, one is kept whole" with scenarios {
+  play(() => {
+    (sue, admin) = (open_store(), signed_in("admin"))
+    (first, second, third) = (season_call(sue, 0), season_call(admin, 1), paste_call(sue, 2))
+    simulate(only: [], () => {
+      statuses = tasks.map_index(3, i => match i {
+        0 => sue.post_call(first).status()
+        1 => admin.post_call(second).status()
+        else => sue.post_call(third).status()
+      })
+
+      expect statuses.sorted() == [200, 400, 400]
+      kept = statuses.find(200) else never
+      expect counts_of(sue) == [kept; 4]
+    })
+  })
+}
+
+test "new counts are saved together or not at all, if the server crashes or its disk fails"
+    with scenarios {
+  play(() => {
+    (sue, is_paste) = (open_store(), each(false, true))
+    (season, paste) = (season_call(sue, 7), paste_call(sue, 7))
+    reply = simulate(() => if is_paste { sue.post_call(paste) } else { sue.post_call(season) })
+    (saved, was_confirmed) = (counts_of(sue), reply.end is :status(200))
+    expect saved == [7, 7, 7, 7] or (saved == [500, 300, 150, 50] and not was_confirmed)
   })
 }
