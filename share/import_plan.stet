@@ -44,9 +44,26 @@ pub spec fn are_changes_for(items: [Listed], rows: [Details], changes: [Change])
     }
 }
 
+// No two rows share a name or a code, and no row takes the code of an item that isn't pasted.
+pub spec fn has_no_clash(items: [Listed], rows: [Details]) -> Bool {
+  has_each_name_once(rows)
+    and rows.all_distinct(row => row.code)
+    and (every a in items {
+      every b in items { a == b or a.code != b.code }
+    })
+    and every item in items {
+      (every row in rows { row.code != item.code })
+        or any row in rows { is_same_name(item.name, row.name) }
+    }
+}
+
 pub fn plan(items: [Listed], rows: [Details]) -> Plan {
   claim if result.problems.is_empty() {
     has_each_name_once(rows) and are_changes_for(items, rows, result.changes)
+  }
+
+  claim if has_no_clash(items, rows) and items.size + rows.size <= max_items {
+    result.problems.is_empty()
   }
 
   var unnamed = Map.of(items, it => (unicode.name_key(it.name), copy it))
@@ -58,6 +75,13 @@ pub fn plan(items: [Listed], rows: [Details]) -> Plan {
     }
 
     invariant every i in 0..done { names.has(unicode.name_key(rows[i].name)) }
+    invariant unnamed.size <= items.size
+    invariant every key in names {
+      any i in 0..done { key == unicode.name_key(rows[i].name) }
+    }
+
+    invariant every i in 0..done { not unnamed.has(unicode.name_key(rows[i].name)) }
+    invariant if has_each_name_once(rows) { planned.problems.is_empty() }
     invariant if planned.problems.is_empty() { has_each_name_once(rows[..done]) }
     invariant if planned.problems.is_empty() {
       are_changes_for(items, rows[..done], planned.changes)
@@ -74,6 +98,14 @@ pub fn plan(items: [Listed], rows: [Details]) -> Plan {
 
   // It's the list afterward that matters, so two items can swap their codes.
   afterward = unnamed.values().map(it => it.details()) + rows
+  prove if has_no_clash(items, rows) {
+    every it in unnamed.values() {
+      every row in rows { row.code != it.code }
+    }
+  }
+
+  prove if has_no_clash(items, rows) { unnamed.values().all_distinct(it => it.code) }
+  prove if has_no_clash(items, rows) { afterward.all_distinct(it => it.code) }
   planned.problems.append(code_clashes(afterward))
   if afterward.size > max_items {
     planned.problems.push("The list can hold {max_items.with_commas()} items at most.")
@@ -83,8 +115,16 @@ pub fn plan(items: [Listed], rows: [Details]) -> Plan {
 }
 
 fn code_clashes(items: [Details]) -> List<Text> {
+  claim result.is_empty() == items.all_distinct(it => it.code)
+
   var names_by_code = Map<Text, Text>(), clashes = List<Text>()
-  for it in items {
+  for done, it in items {
+    invariant every code: Text {
+      names_by_code.has(code) == items[..done].any(other => other.code == code)
+    }
+
+    invariant clashes.is_empty() == items[..done].all_distinct(other => other.code)
+
     if names_by_code.get(it.code) is some(other) {
       clashes.push("{other} and {it.name} would both have the code {it.code}.")
     }

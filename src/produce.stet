@@ -107,7 +107,16 @@ export mutation import_rows(
 
   claim identical(db.answers, old db.answers)
   claim if fails { identical(db, old db) }
+
+  // It's refused if its preview was of another list, and accepted if it's current, has no clash,
+  // and would fit even if every row were new.
   claim if succeeds { is_permutation(seen.value, meaning.todays_list(old db)) }
+  claim if by_sales(old db) returns items
+      and seen.value == items
+      and import_plan.has_no_clash(items, rows)
+      and items.size + rows.size <= max_items {
+    succeeds
+  }
 
   items = by_sales(db)
   seen.check_unchanged(
