@@ -165,19 +165,13 @@ proof fn chooses_what_is_due(db: State, cashier: Str, cards: [Card], answered: S
   }
 
   if learning.next_card(cards, answered) is some(next) {
-    prove every card in cards { card.is_known() == meaning.knows(db, cashier, card.item) }
     prove every card in cards {
       meaning.may_go_before(db, cashier, cards[next].item, card.item)
     }
-
-    prove meaning.todays_list(db).has(cards[next].item)
   }
 }
 
 proof fn judges_by_todays_list(db: State, cards: [Card], asked: Card, typed: Code?) {
   require is_permutation(cards.map(card => card.item), meaning.todays_list(db))
   claim meaning.is_outcome_of(db, asked.item, typed, learning.judge(cards, asked, typed))
-
-  prove every card in cards { meaning.todays_list(db).has(card.item) }
-  prove every item in meaning.todays_list(db) { cards.map(card => card.item).has(item) }
 }

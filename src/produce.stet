@@ -125,7 +125,6 @@ export mutation import_rows(
   )
   plan = import_plan.plan(items, rows)
   if plan.problems.first() is some(problem) { fail calls.invalid(problem) }
-  prove every it in items { meaning.listed_as(db, it.id) == some(it) }
   apply(edit db, edit tx, items, rows, plan.changes)
 }
 

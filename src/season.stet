@@ -71,14 +71,11 @@ export mutation save(_: Staff, edit db: State, change: Edit<Counts>) -> Counts {
     fail calls.invalid("Those counts aren't for the items that are on the list now.")
   }
 
-  prove typed.lines.size == db.items.entries().size
   prove every i, line in typed.lines { line.item_id == db.items.entries()[i].0 }
-  prove every line in typed.lines { db.items.row(line.item_id) is not none }
   prove every id: Text {
     if db.items.row(id) is not none { typed.lines.any(line => line.item_id == id) }
   }
 
-  prove typed.lines.all_distinct(line => line.item_id)
   for done, line in typed.lines {
     invariant every id: Text {
       db.items.row(id)?.name == (old db.items).row(id)?.name

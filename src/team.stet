@@ -103,11 +103,6 @@ fn team_of(db: State, viewer: User, ids: [Text]) -> Team {
       (report.items[position].standing is :known) == meaning.knows(db, ids[i], item)
     }
 
-    prove every n in 0..=ids.size {
-      reports[..n].count(it => it.items[position].standing is :known)
-        == ids[..n].count(id => meaning.knows(db, id, item))
-    }
-
     items.push(TeamItem {
       id: item.id,
       name: item.name,

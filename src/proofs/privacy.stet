@@ -25,9 +25,6 @@ proof fn same_card(a: State, b: State, cashier: Str, item: Listed) {
   claim meaning.card_of(a, cashier, item) == meaning.card_of(b, cashier, item)
 
   same_last(a, b, cashier, item.id, Size.largest() + 1)
-  if meaning.last_asked(a, cashier, item.id) is some(last) {
-    same_last(a, b, cashier, item.id, last)
-  }
 }
 
 proof fn same_results(a: State, b: State, reader: Reader) {
