@@ -1,4 +1,6 @@
 // The drill: what a cashier is asked, and what comes of their answer.
+part proofs/drill
+
 import calls
 import server/backend { Tx, User }
 import server/private_rows { Private }
@@ -65,6 +67,9 @@ export mutation answer(edit db: State, edit tx: Tx, prompt: Prompt, typed: Code?
   claim db.answers.differs_only_at(old db.answers, key)
   claim if fails or not is_first { identical(db.answers, old db.answers) }
   claim if not is_first { succeeds }
+
+  // Nothing but the answers changes, so none is copied to where another cashier could read it.
+  claim identical(db, State { ..old db, answers: db.answers })
 
   // A first answer is accepted exactly when it's for the prompt that the practice screen is given.
   claim every user: User {
@@ -150,28 +155,4 @@ fn feedback(saved: Answer, is_repeat: Bool) -> Feedback {
     outcome: saved.outcome,
     is_repeat,
   }
-}
-
-// ## Steps for the proofs above
-
-proof fn chooses_what_is_due(db: State, cashier: Str, cards: [Card], answered: Size) {
-  require is_permutation(cards.map(card => card.item), meaning.todays_list(db))
-  require every card in cards { card == meaning.card_of(db, cashier, card.item) }
-  require answered == meaning.answer_count(db, cashier)
-  claim cards.size == db.items.size()
-  claim if learning.next_card(cards, answered) is some(next) {
-    meaning.listed_as(db, cards[next].item.id) == some(cards[next].item)
-      and meaning.may_be_asked(db, cashier, cards[next].item)
-  }
-
-  if learning.next_card(cards, answered) is some(next) {
-    prove every card in cards {
-      meaning.may_go_before(db, cashier, cards[next].item, card.item)
-    }
-  }
-}
-
-proof fn judges_by_todays_list(db: State, cards: [Card], asked: Card, typed: Code?) {
-  require is_permutation(cards.map(card => card.item), meaning.todays_list(db))
-  claim meaning.is_outcome_of(db, asked.item, typed, learning.judge(cards, asked, typed))
 }

@@ -55,9 +55,7 @@ export mutation update(_: Staff, edit db: State, id: Text, change: Edit<Details>
   claim every seen: Details {
     every entered: Details {
       if identical(change, Edit.of(seen, entered)) {
-        succeeds
-            == (is_current(old db, id, seen)
-              and every other: Text { other == id or not clashes_at(old db, other, entered) })
+        succeeds == (is_current(old db, id, seen) and not clashes_with_another(old db, id, entered))
           and (fails or is_saved_as(entered, db.items.row(id)))
       }
     }
@@ -92,17 +90,8 @@ export mutation import_rows(
   seen: Seen<List<Listed>>,
   rows: List<Details>,
 ) {
-  // Every row's code and count are saved, under its name.
   claim if succeeds {
-    every row in rows {
-      any id: Text { is_saved_from(row, (old db.items).row(id), db.items.row(id)) }
-    }
-  }
-
-  // Nothing else changes, and nothing is removed.
-  claim every id: Text {
-    db.items.row(id) == (old db.items).row(id)
-      or any row in rows { is_saved_from(row, (old db.items).row(id), db.items.row(id)) }
+    has_every_row(rows, old db, db) and changes_only_by(rows, old db, db)
   }
 
   claim identical(db.answers, old db.answers)
@@ -125,28 +114,17 @@ export mutation import_rows(
   )
   plan = import_plan.plan(items, rows)
   if plan.problems.first() is some(problem) { fail calls.invalid(problem) }
-  apply(edit db, edit tx, items, rows, plan.changes)
+  save_changes(edit db, edit tx, items, rows, plan.changes)
 }
 
-fn apply(edit db: State, edit tx: Tx, items: [Listed], rows: [Details], changes: [Change]) {
+fn save_changes(edit db: State, edit tx: Tx, items: [Listed], rows: [Details], changes: [Change]) {
   proved require every it in items { meaning.listed_as(db, it.id) == some(it) }
   proved require import_plan.has_each_name_once(rows)
   proved require import_plan.are_changes_for(items, rows, changes)
-  claim every row in rows {
-    any id: Text { is_saved_from(row, (old db.items).row(id), db.items.row(id)) }
-  }
-
-  claim every id: Text {
-    db.items.row(id) == (old db.items).row(id)
-      or any row in rows { is_saved_from(row, (old db.items).row(id), db.items.row(id)) }
-  }
+  claim has_every_row(rows, old db, db) and changes_only_by(rows, old db, db)
 
   for done, change in changes {
-    invariant every id: Text {
-      db.items.row(id) == (old db.items).row(id)
-        or any row in rows { is_saved_from(row, (old db.items).row(id), db.items.row(id)) }
-    }
-
+    invariant changes_only_by(rows, old db, db)
     invariant every row in rows {
       every i in 0..done {
         if import_plan.is_change_for(items, row, changes[i]) {
@@ -167,21 +145,10 @@ fn apply(edit db: State, edit tx: Tx, items: [Listed], rows: [Details], changes:
   }
 }
 
-// The row updated an item that had its name, which is kept as it was written, or else added one.
-spec fn is_saved_from(row: Details, was: Item?, now: Item?) -> Bool {
-  saved = now else return false
-  has_its_name = match was {
-    some(it) => import_plan.is_same_name(it.name, row.name) and saved.name == it.name
-    none => saved.name == unicode.trim(row.name)
-  }
-
-  has_its_name and saved.code == row.code and saved.weekly_sales == row.weekly_sales
-}
-
 // Returns the item to save under this id. The indexes would refuse a clash too, but couldn't say
 // which item it's with.
 fn checked_item(db: State, id: Str, details: Details) -> Item {
-  claim succeeds == every other: Text { other == id or not clashes_at(db, other, details) }
+  claim fails == clashes_with_another(db, id, details)
   claim if succeeds { is_saved_as(details, result) }
 
   item = to_item(details)
@@ -202,6 +169,8 @@ fn to_item(details: Details) -> Item {
   Item { name, code: details.code, weekly_sales: details.weekly_sales }
 }
 
+// ## What the claims above mean
+
 spec fn is_saved_as(details: Details, row: Item?) -> Bool {
   row is some(saved)
     and saved.name == unicode.trim(details.name)
@@ -220,4 +189,36 @@ spec fn clashes_at(db: State, id: Str, details: Details) -> Bool {
   db.items.row(id) is some(saved)
     and (saved.code == details.code
       or import_plan.is_same_name(saved.name, unicode.trim(details.name)))
+}
+
+spec fn clashes_with_another(db: State, id: Str, details: Details) -> Bool {
+  any other: Text { other != id and clashes_at(db, other, details) }
+}
+
+spec fn has_every_row(rows: [Details], before: State, after: State) -> Bool {
+  every row in rows {
+    any id: Text {
+      is_saved_from(row, before.items.row(id), after.items.row(id))
+    }
+  }
+}
+
+// An item that no row names is left alone, and none is removed.
+spec fn changes_only_by(rows: [Details], before: State, after: State) -> Bool {
+  every id: Text {
+    after.items.row(id) == before.items.row(id) or any row in rows {
+      is_saved_from(row, before.items.row(id), after.items.row(id))
+    }
+  }
+}
+
+// The row updated an item that had its name, which is kept as it was written, or else added one.
+spec fn is_saved_from(row: Details, was: Item?, now: Item?) -> Bool {
+  saved = now else return false
+  has_its_name = match was {
+    some(it) => import_plan.is_same_name(it.name, row.name) and saved.name == it.name
+    none => saved.name == unicode.trim(row.name)
+  }
+
+  has_its_name and saved.code == row.code and saved.weekly_sales == row.weekly_sales
 }

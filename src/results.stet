@@ -1,4 +1,6 @@
 // Reads one person's saved answers. A Reader from access.stet says whose they are.
+part proofs/results
+
 import server/private_rows { Private, Reader }
 import ../share/item { Listed }
 import ./learning { Card }
@@ -47,24 +49,8 @@ pub fn cards(db: State, reader: Reader) -> List<Card> {
   items = produce.by_sales(db)
   found = items.map(item => card_for(db, reader, item))
   prove found.map(card => card.item) == items
-
   proof covers_the_list(db, reader.owner, found)
   found
-}
-
-proof fn covers_the_list(db: State, cashier: Str, found: [Card]) {
-  require is_permutation(found.map(card => card.item), meaning.todays_list(db))
-  require every card in found { card.is_known() == meaning.knows(db, cashier, card.item) }
-  claim meaning.is_coverage_of(db, cashier, learning.coverage(found))
-
-  spec items = found.map(card => card.item)
-  spec listed = meaning.todays_list(db)
-  prove found.sum(it => it.item.weekly_sales) == items.sum(it => it.weekly_sales)
-  permutation_filter(items, listed, it => meaning.knows(db, cashier, it))
-  prove found.filter(it => it.is_known()).map(it => it.item)
-    == items.filter(it => meaning.knows(db, cashier, it))
-  prove found.filter(it => it.is_known()).sum(it => it.item.weekly_sales)
-    == found.filter(it => it.is_known()).map(it => it.item).sum(it => it.weekly_sales)
 }
 
 // Only the last two answers count, so this takes no longer as the history grows.
@@ -73,6 +59,8 @@ fn card_for(db: State, reader: Reader, item: Listed) -> Card {
 
   for_item = db.answers.all_with_key(it => it.item, (reader.owner, item.id))
   last_two = for_item.reversed().limit(2).to_list()
+
+  // These rows are answers for the item, with the newest first, and no later answer is left out.
   prove every (key, _) in last_two {
     key.0 == reader.owner and meaning.is_answer_for(db, reader.owner, item.id, key.1)
   }

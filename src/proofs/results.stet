@@ -1,0 +1,17 @@
+// Cards that hold the whole list, in any order, add up to its coverage.
+part of results
+
+proof fn covers_the_list(db: State, cashier: Str, found: [Card]) {
+  require is_permutation(found.map(card => card.item), meaning.todays_list(db))
+  require every card in found { card.is_known() == meaning.knows(db, cashier, card.item) }
+  claim meaning.is_coverage_of(db, cashier, learning.coverage(found))
+
+  spec items = found.map(card => card.item)
+  spec listed = meaning.todays_list(db)
+  prove found.sum(it => it.item.weekly_sales) == items.sum(it => it.weekly_sales)
+  permutation_filter(items, listed, it => meaning.knows(db, cashier, it))
+  prove found.filter(it => it.is_known()).map(it => it.item)
+    == items.filter(it => meaning.knows(db, cashier, it))
+  prove found.filter(it => it.is_known()).sum(it => it.item.weekly_sales)
+    == found.filter(it => it.is_known()).map(it => it.item).sum(it => it.weekly_sales)
+}
