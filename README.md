@@ -13,26 +13,31 @@ Open http://127.0.0.1:8081 and sign in. Under *Produce*, enter your items or sta
 The server also starts with no settings, but nobody can sign in until there's an admin. Admins give roles, and can demote or disable each other. To let people join as cashiers without an invitation, see share/joining.stet.
 
 ## What's proved, and what's tested
-`stet prove` shows these, taking the store and the sign-in library on trust.
+`stet prove` shows the left column, from the saved rows to what the server sends. It takes the store, the sign-in library and Unicode's rules for comparing names on trust, and says nothing of a call that panics.
 
 | Proved | Only tested |
 |-|-|
-| An item is known exactly when its last two answers match its current code | Finding those two answers, against a plain model |
-| Coverage is the known items' sales over all sales, and is under 100% while an item that sells is unknown | The figures and drawings on the screens, and the team's averages |
-| A known item is never chosen while one is unknown, and an unknown one is only passed over for one that sells at least as well, unless it was one of the last two asked | That the server takes an answer only for the item that it chose |
-| A wrong code is put down to an item that has that code, whenever there is one | That the till shows it |
-| Submitting an answered prompt again changes no answer | That a first answer is accepted, and saved as it was typed |
-| No mutation changes or removes an answer, or adds any but the caller's own next one | Lost replies, two tabs, crashes and restarts |
-| Saved answers can only be opened for their owner, a supervisor or an admin | That no count or refusal tells a cashier about another's practice |
-| Only a supervisor or an admin changes the produce list or its counts | That a stale screen can't overwrite a change, and that a season or a paste is saved whole |
+| An item is known exactly when that cashier's own last two answers for it match its current code | Whether one that isn't known is shown as right once, missed or not tried, and "Lately rung up as" |
+| The practice screen, My progress and Team are sent the known items' sales and all sales, by today's whole list and counts. Coverage is under 100% while an item that sells is unknown | The figures and drawings on the screens, the team's averages, and who is in the team |
+| A known item is never asked while one is unknown. An unknown one is only passed over for one that sells at least as well, unless it was one of the last two asked. Review goes to the one that has waited longest | That ties go by name, and the lists of what to learn and of the last answers |
+| A first answer is accepted exactly when it's for the prompt that the practice screen would be sent then. It's saved as it was typed, against that item | Lost replies, two tabs, crashes and restarts |
+| A wrong code is put down to one of today's items that has that code, whenever there is one | That the till shows it |
+| Submitting an answered prompt again changes nothing, and reports the first answer. No mutation changes or removes an answer, or adds any but the caller's own next one | That calls which arrive together take effect one at a time |
+| Saved answers can only be opened for their owner, a supervisor or an admin. What a cashier is sent when they practice, answer or ask for anyone's progress, even a refusal, doesn't depend on another's answers | That no other call tells a cashier about another's practice or email address. How long a reply takes isn't even tested |
+| Only a supervisor or an admin changes the produce list or its counts | Who may sign in, invite, disable, give roles or open Team |
+| Adding, editing or removing an item changes only that item, and saves what was entered. It's refused just when the item has changed or gone since it was shown, a name or a code is taken, or the list is full. Removing one that has gone does nothing | That the forms send what was shown and typed, and what a refusal says |
+| A season's save leaves exactly the counts that were entered, and every name, code and answer as it was. It's refused just when its form is stale, or doesn't list today's items | Its preview, and that it's saved whole through a crash or a race |
+| A paste saves every row's code and count under its name, changes no other item, and removes none. It's refused if the list has changed since its preview, and accepted if it hasn't, nothing clashes, and the items and the rows together come to 2,000 or fewer | Reading the pasted text, refusing one that clashes or overfills the list, accepting one nearer the limit, and that it's saved whole through a crash or a race |
 
-That no two items share a code or a name is checked by the store on every change. Nothing about the page is proved, apart from how a percentage is rounded.
+That no two items share a code or a name is checked by the store on every change, and so is who may set a person's name. The rules about who changes the list and the answers cover any mutation that's added later. The other proofs cover the exports that they name, so a new one needs its own. Nothing about the page is proved, apart from how a percentage is rounded and which changes a paste's preview is given.
+
+Most of the right column's figures are compared with a plain model, in src/model.tests, over random days of practice, edits, pastes and new seasons.
 
     stet prove --thorough
     stet test --thorough --scripts    # the scripts run the built server, and need Python 3
 
 ## Reading the code
-Start with NOTES.md, which has the rules, and src/learning.stet, which has the drill's logic. src/state.stet has the saved data, and src/access.stet says who may see whose results. The other files in src/ export what the screens in site/src/ call, and both sides use share/. After changing a saved type, run `stet accept`.
+Start with NOTES.md, which has the rules, and src/learning.stet, which has the drill's logic. src/state.stet has the saved data, and src/access.stet says who may see whose results. src/meaning.stet defines the rules' words for the claims, src/privacy.stet proves that results are private, and src/proofs/ has lemmas. The other files in src/ export what the screens in site/src/ call, and both sides use share/. After changing a saved type, run `stet accept`. Commit what `stet prove` saves in proofs/.
 
 Every table is an extra/data_table. These parts of Stet were left:
 - The data table's `grid`, for a season's counts. Its cells open by a key or a double click, and plain fields suit a phone better. *Paste a list* takes a spreadsheet's rows.
