@@ -15,7 +15,14 @@ pub fn by_sales(db: State) -> List<Listed> {
   claim is_permutation(result, meaning.todays_list(db))
   claim every i in 1..result.size { result[i - 1].weekly_sales >= result[i].weekly_sales }
 
-  var items = db.items.all().to_list().map(((id, saved)) => listed(id, saved))
+  // The rows are copies already, so their texts are moved and not copied again.
+  var items = List<Listed>()
+  for (id, saved) in take db.items.all().to_list() {
+    Item { name, code, weekly_sales } = take saved
+    items.push(Listed { id, name, code, weekly_sales })
+  }
+
+  prove items == meaning.todays_list(db)
   sort_by_sales(edit items)
   items
 }
