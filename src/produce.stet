@@ -34,12 +34,9 @@ export query list(_user: User, db: State) -> List<Listed> {
 }
 
 export mutation add(_: Staff, edit db: State, edit tx: Tx, details: Details) {
-  claim if (old db.items).size() >= max_items { fails }
-  claim if (old db.items).size() < max_items
-      and (every id: Text { not clashes_at(old db, id, details) }) {
-    succeeds
-  }
-
+  claim succeeds
+    == ((old db.items).size() < max_items
+      and every id: Text { not clashes_at(old db, id, details) })
   claim if succeeds {
     any id: Text {
       (old db.items).row(id) is none
