@@ -72,6 +72,29 @@ test "two supervisors who count different items keep both counts" with scenarios
   })
 }
 
+// The 36 common items take two pages of a table: bananas are on the first, and kale on the second.
+fn open_big_store() -> TestClient {
+  admin = signed_in("admin")
+  tab = admin.open_tab("/produce/import?common=true")
+  tab.click("Save list")
+  tab.close()
+  admin
+}
+
+test "counts on every page of the table are still there after a reload" with scenarios, test_tabs {
+  play(() => {
+    admin = open_big_store()
+    tab = admin.open_tab("/produce/season")
+    tab.type("Season", "Winter")
+    tab.click("Next page")
+    tab.type("Kale sold a week", "999")
+    tab.click("Previous page")
+    tab.reload()
+    tab.click("Save counts")
+    expect item_named(admin, "Kale").weekly_sales == 999
+  })
+}
+
 test "counts are refused if they're stale, incomplete, or from a cashier" with scenarios {
   play(() => {
     (sue, ann) = (open_store(), hire_team())
