@@ -1,5 +1,6 @@
+import random { Rng }
 import tasks
-import test_tabs { css }
+import test_tabs { BrowserTab, css }
 import server/scenarios { TestClient, becomes_true, kill, start, wait }
 import ./account { signed_in }
 import ./drill { prompt_of }
@@ -166,5 +167,77 @@ test "new counts are saved together or not at all, if the server crashes or its 
     reply = simulate(() => if is_paste { sue.post_call(paste) } else { sue.post_call(season) })
     (saved, was_confirmed) = (counts_of(sue), reply.end is :status(200))
     expect saved == [7, 7, 7, 7] or (saved == [500, 300, 150, 50] and not was_confirmed)
+  })
+}
+
+// ## A sitting at the form
+
+// `wanted` has the count that each item should end up with, by its name.
+type Sitting { admin: TestClient, tab: BrowserTab, wanted: Map<Text, Int>, rng: Rng }
+
+fn counts_by_name(client: TestClient) -> Map<Text, Int> {
+  Map.of(client.send(Server.produce.list()), it => (it.name, Int(it.weekly_sales)))
+}
+
+fn Sitting.any_of(edit self, names: [Text]) -> Text { names[@rng.below(names.size)] }
+
+fn Sitting.enter_a_count(edit self) {
+  (name, count) = (@any_of(column(@tab, 1)), @rng.below(3_000))
+  @tab.type("{name} sold a week", "{count}")
+  @wanted[name] = count
+}
+
+fn Sitting.show_other_rows(edit self) {
+  search = if @rng.below(3) == 0 { @any_of(@wanted.keys()) } else { "" }
+  @tab.type("Search", search)
+  wait(1s)
+  turn = if @tab.is_disabled("Next page") { "Previous page" } else { "Next page" }
+  if @tab.is_enabled(turn) { @tab.click(turn) }
+}
+
+fn Sitting.leave_and_return(edit self) {
+  match @rng.below(4) {
+    0 => @tab.reload()
+    1 => {
+      @tab.click("Team")
+      @tab.back()
+    }
+    2 => {
+      @tab.click("Produce")
+      @tab.click("New season")
+    }
+    else => {
+      @tab.close()
+      @tab = @admin.open_tab("/produce/season")
+    }
+  }
+}
+
+test "every count that's entered is saved, wherever the supervisor goes meanwhile" (seed: u8)
+    with scenarios, test_tabs {
+  set_time_limit(5m)
+  play(() => {
+    admin = open_big_store()
+    var sitting = Sitting {
+      admin: copy admin,
+      tab: admin.open_tab("/produce/season"),
+      wanted: counts_by_name(admin),
+      rng: random.new(seed),
+    }
+
+    for _ in 0..8 {
+      match sitting.rng.below(4) {
+        0 => sitting.show_other_rows()
+        1 => sitting.leave_and_return()
+        else => sitting.enter_a_count()
+      }
+
+      wait(1s)
+    }
+
+    sitting.tab.click("Save counts")
+    expect sitting.tab.is_visible("The new counts are saved.")
+    saved = counts_by_name(admin)
+    for name, count in sitting.wanted { expect saved.get(name) == count }
   })
 }
