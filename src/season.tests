@@ -96,6 +96,19 @@ test "counts on every page of the table are still there after a reload" with sce
   })
 }
 
+test "counts that were canceled or saved don't come back" with scenarios, test_tabs {
+  play(() => {
+    sue = open_store()
+    tab = sue.open_tab("/produce/season")
+    tab.type("Bananas sold a week", "200")
+    tab.click(each("Cancel", "Save counts"))
+    change_item(sue, "Bananas", it => { it.weekly_sales = 600 })
+    wait(2s)
+    tab.click("New season")
+    expect tab.value("Bananas sold a week") == "600" and not tab.screen().contains("200")
+  })
+}
+
 test "counts are refused if they're stale, incomplete, or from a cashier" with scenarios {
   play(() => {
     (sue, ann) = (open_store(), hire_team())

@@ -1,4 +1,5 @@
 // Where a supervisor enters a new season's counts, and sees what they'll do before saving them.
+import drafts
 import editing { Draft }
 import router
 import extra/data_table
@@ -37,6 +38,8 @@ view SeasonScreen() at "/produce/season" in SupervisorShell {
         router.push("/produce")
       }
     >
+      // By itself the page keeps only the fields in view, and the table may have many pages.
+      <drafts.Autosave name="season"/>
       <div class="season-name">
         <Field
           label="Season"
@@ -56,7 +59,15 @@ view SeasonScreen() at "/produce/season" in SupervisorShell {
         } else {
           <Effect items={@items} planned={@planned} overview={@overview}/>
         }
-        <button type="button" on.click={router.push("/produce")}>"Cancel"</button>
+        <button
+          type="button"
+          on.click={
+            form.reset()
+            router.push("/produce")
+          }
+        >
+          "Cancel"
+        </button>
         <button class="primary">"Save counts"</button>
       </footer>
     </form>
