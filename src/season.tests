@@ -109,6 +109,24 @@ test "counts that were canceled or saved don't come back" with scenarios, test_t
   })
 }
 
+test "a count that someone else has changed is named, even on another page"
+    with scenarios, test_tabs {
+  play(() => {
+    admin = open_big_store()
+    tab = admin.open_tab("/produce/season")
+    tab.click("Next page")
+    tab.type("Kale sold a week", "999")
+    tab.click("Previous page")
+    change_item(admin, "Kale", it => { it.weekly_sales = 21 })
+    wait(2s)
+    tab.click("Save counts")
+    expect tab.screen().lines().any(line => line.contains("Kale") and line.contains("“21”"))
+    tab.click("Keep mine")
+    tab.click("Save counts")
+    expect item_named(admin, "Kale").weekly_sales == 999
+  })
+}
+
 test "counts are refused if they're stale, incomplete, or from a cashier" with scenarios {
   play(() => {
     (sue, ann) = (open_store(), hire_team())
