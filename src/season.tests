@@ -203,8 +203,14 @@ test "new counts are saved together or not at all, if the server crashes or its 
 
 // ## A sitting at the form
 
-// `wanted` has the count that each item should end up with, by its name.
-type Sitting { admin: TestClient, tab: BrowserTab, wanted: Map<Text, Int>, rng: Rng }
+type Sitting {
+  admin: TestClient,
+  tab: BrowserTab,
+  wanted: Map<Text, Int>,  // the count that each item should end up with, by its name
+  entered: Map<Text, Int> = Map(),
+  theirs: (Text, Int)? = none,  // an item that someone else has counted meanwhile, and their count
+  rng: Rng,
+}
 
 fn counts_by_name(client: TestClient) -> Map<Text, Int> {
   Map.of(client.send(Server.produce.list()), it => (it.name, Int(it.weekly_sales)))
@@ -213,9 +219,10 @@ fn counts_by_name(client: TestClient) -> Map<Text, Int> {
 fn Sitting.any_of(edit self, names: [Text]) -> Text { names[@rng.below(names.size)] }
 
 fn Sitting.enter_a_count(edit self) {
-  (name, count) = (@any_of(column(@tab, 1)), @rng.below(3_000))
+  (name, count) = (@any_of(column(@tab, 1)), 2_000 + @rng.below(1_000))
   @tab.type("{name} sold a week", "{count}")
   @wanted[name] = count
+  @entered[name] = count
 }
 
 fn Sitting.show_other_rows(edit self) {
@@ -244,7 +251,35 @@ fn Sitting.leave_and_return(edit self) {
   }
 }
 
-test "every count that's entered is saved, wherever the supervisor goes meanwhile" (seed: u8)
+// It's as likely as not to be a change to an item that has been counted in this sitting.
+fn Sitting.change_elsewhere(edit self) {
+  names = if @entered.is_empty() or @rng.below(2) == 0 { @wanted.keys() } else { @entered.keys() }
+  (name, theirs) = (@any_of(names), WeeklySales([1, 5_000][@rng.below(2)]))
+  change_item(@admin, name, it => { it.weekly_sales = theirs })
+  (@theirs, @wanted[name]) = ((copy name, theirs), theirs)
+}
+
+// A save may be stopped once. If that's to ask about a count, it has to name the item and show
+// the other count.
+fn Sitting.save(edit self) {
+  @tab.click("Save counts")
+  if @tab.is_visible("Keep mine") {
+    (name, theirs) = copy @theirs else panic("nobody else has changed a count")
+    expect @tab.screen().lines().any(it => it.contains(name) and it.contains("“{theirs}”"))
+    keeps_mine = @rng.below(2) == 0
+    @tab.click(if keeps_mine { "Keep mine" } else { "Use theirs" })
+    @wanted[name] = if keeps_mine { @entered.get(name) else never } else { theirs }
+  }
+
+  wait(1s)
+  if @tab.address() == "/produce/season" { @tab.click("Save counts") }
+  expect @tab.is_visible("The new counts are saved.")
+}
+
+// A sitting takes a few seconds.
+type SittingSeed = Int where 0 <= it < 48
+
+test "every count that's entered is saved, whatever happens meanwhile" (seed: SittingSeed)
     with scenarios, test_tabs {
   set_time_limit(5m)
   play(() => {
@@ -256,18 +291,19 @@ test "every count that's entered is saved, wherever the supervisor goes meanwhil
       rng: random.new(seed),
     }
 
-    for _ in 0..8 {
+    interrupted_at = sitting.rng.below(10)
+    for step in 0..8 {
       match sitting.rng.below(4) {
         0 => sitting.show_other_rows()
         1 => sitting.leave_and_return()
         else => sitting.enter_a_count()
       }
 
-      wait(1s)
+      if step == interrupted_at { sitting.change_elsewhere() }
+      wait(2s)
     }
 
-    sitting.tab.click("Save counts")
-    expect sitting.tab.is_visible("The new counts are saved.")
+    sitting.save()
     saved = counts_by_name(admin)
     for name, count in sitting.wanted { expect saved.get(name) == count }
   })
