@@ -144,6 +144,22 @@ view CountsTable(items: List<Listed>, planned: List<Listed>, edit draft: Draft<C
     }
   </data_table.Table>
   <data_table.Footer table={@table}/>
+  <CountsOutOfView items={items} in_view={@table.page.map(it => it.id)} draft={edit @draft}/>
+}
+
+// A count that someone else has changed too is asked about at its field. Without one, the question
+// wouldn't say which item it's about, or what their count is.
+view CountsOutOfView(items: List<Listed>, in_view: List<Text>, edit draft: Draft<Counts>) {
+  live by_id = Map.of(items, it => (it.id, copy it))
+
+  <div hidden>
+    for line, count in @draft.lines {
+      item = @by_id.get(count.item_id.text()) else continue
+      if count.weekly_sales.value() != item.weekly_sales and not in_view.has(item.id) {
+        <input aria-label="{item.name} sold a week" value={edit @draft.lines[line].weekly_sales}/>
+      }
+    }
+  </div>
 }
 
 view Place(now: Int, was: Int) {
