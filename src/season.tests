@@ -127,6 +127,23 @@ test "a count that someone else has changed is named, even on another page"
   })
 }
 
+test "a season can still be saved once an item that it counted is removed"
+    with scenarios, test_tabs {
+  play(() => {
+    sue = open_store()
+    tab = sue.open_tab("/produce/season")
+    tab.type("Bananas sold a week", "200")
+    tab.type("Limes sold a week", "777")
+    sue.send(Server.produce.remove(calls.Seen.of(item_named(sue, "Limes"))))
+    wait(2s)
+    tab.click("Save counts")
+    if tab.is_visible("Keep mine") { tab.click("Keep mine") }
+    wait(2s)
+    tab.click("Save counts")
+    expect sales(sue) == ["Avocados 300", "Bananas 200", "Garlic 50"]
+  })
+}
+
 test "counts are refused if they're stale, incomplete, or from a cashier" with scenarios {
   play(() => {
     (sue, ann) = (open_store(), hire_team())
