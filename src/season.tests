@@ -236,7 +236,9 @@ fn counts_by_name(client: TestClient) -> Map<Text, Int> {
 fn Sitting.any_of(edit self, names: [Text]) -> Text { names[@rng.below(names.size)] }
 
 fn Sitting.enter_a_count(edit self) {
-  (name, count) = (@any_of(column(@tab, 1)), 2_000 + @rng.below(1_000))
+  in_view = @tab.texts(css("tbody .item-label"))
+  if in_view.is_empty() { return }
+  (name, count) = (@any_of(in_view), 2_000 + @rng.below(1_000))
   @tab.type("{name} sold a week", "{count}")
   @wanted[name] = count
   @entered[name] = count
@@ -268,21 +270,36 @@ fn Sitting.leave_and_return(edit self) {
   }
 }
 
-// It's as likely as not to be a change to an item that has been counted in this sitting.
+const newcomer = item.Details { name: "Figs", code: "4266", weekly_sales: 1_500 }
+
+// Someone else recounts an item or replaces it, and often one that this sitting has counted.
 fn Sitting.change_elsewhere(edit self) {
-  names = if @entered.is_empty() or @rng.below(2) == 0 { @wanted.keys() } else { @entered.keys() }
-  (name, theirs) = (@any_of(names), WeeklySales([1, 5_000][@rng.below(2)]))
-  change_item(@admin, name, it => { it.weekly_sales = theirs })
-  (@theirs, @wanted[name]) = ((copy name, theirs), theirs)
+  names = if @entered.is_empty() or @rng.below(3) == 0 { @wanted.keys() } else { @entered.keys() }
+  name = @any_of(names)
+  if @rng.below(2) == 0 {
+    count = WeeklySales([1, 5_000][@rng.below(2)])
+    change_item(@admin, name, it => { it.weekly_sales = count })
+    @theirs = (name, count)
+  } else {
+    @admin.send(Server.produce.remove(calls.Seen.of(item_named(@admin, name))))
+    @admin.send(Server.produce.add(newcomer))
+    _ = @wanted.swap_remove(name)
+    @theirs = (newcomer.name, newcomer.weekly_sales)
+  }
+
+  (changed, count) = copy @theirs else never
+  @wanted[changed] = count
 }
 
-// A save may be stopped once. If that's to ask about a count, it has to name the item and show
-// the other count.
+// A save may be stopped once, and may ask about a count that both people have set. It has to show
+// the other's, unless that came with a new item, where the supervisor has typed over it.
 fn Sitting.save(edit self) {
   @tab.click("Save counts")
   if @tab.is_visible("Keep mine") {
-    (name, theirs) = copy @theirs else panic("nobody else has changed a count")
-    expect @tab.screen().lines().any(it => it.contains(name) and it.contains("“{theirs}”"))
+    (name, theirs) = copy @theirs else panic("nobody else has set a count")
+    expect @entered.has(name)
+    expect name == newcomer.name
+      or @tab.screen().lines().any(it => it.contains(name) and it.contains("“{theirs}”"))
     keeps_mine = @rng.below(2) == 0
     @tab.click(if keeps_mine { "Keep mine" } else { "Use theirs" })
     @wanted[name] = if keeps_mine { @entered.get(name) else never } else { theirs }
