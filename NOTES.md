@@ -38,5 +38,5 @@ Practice:
 - Cashiers can look up every code and count under My progress. This is a drill, and not an exam.
 - "Lately rung up as" goes by a cashier's last two answers for an item, and today's codes.
 - The team is the cashiers who have accepted their invitation and aren't disabled. Supervisors can practice, but aren't in it.
-- A season's counts stay on the supervisor's device until they're saved or canceled, and come back when that supervisor next opens the form. If an item that they'd counted has gone by then, the counts are listed to copy.
+- A season's counts stay on the supervisor's device until they're saved or canceled, and come back when that supervisor next opens the form. An item that's removed while the form is open drops out of it. If one that they'd counted is removed while it's closed, their counts are only listed, to copy.
 - A pasted row updates the item that has its name, or adds one. A paste removes nothing, and one bad row stops all of it.

@@ -144,6 +144,18 @@ test "a season can still be saved once an item that it counted is removed"
   })
 }
 
+test "a removal before the first count is entered doesn't stop the save" with scenarios, test_tabs {
+  play(() => {
+    sue = open_store()
+    tab = sue.open_tab("/produce/season")
+    sue.send(Server.produce.remove(calls.Seen.of(item_named(sue, "Limes"))))
+    wait(3s)  // The form asks for news every two seconds.
+    tab.type("Bananas sold a week", "200")
+    tab.click("Save counts")
+    expect sales(sue) == ["Avocados 300", "Bananas 200", "Garlic 50"]
+  })
+}
+
 test "counts are refused if they're stale, incomplete, or from a cashier" with scenarios {
   play(() => {
     (sue, ann) = (open_store(), hire_team())
@@ -334,7 +346,7 @@ test "every count that's entered is saved, whatever happens meanwhile" (seed: Si
       }
 
       if step == interrupted_at { sitting.change_elsewhere() }
-      wait(2s)
+      wait(3s)
     }
 
     sitting.save()

@@ -19,6 +19,16 @@ view SeasonScreen() at "/produce/season" in SupervisorShell {
   var draft = Draft.of(@saved)
   live planned = with_typed_counts(@items, @draft)
 
+  // A removed item has no row to take its count out of, and the server would refuse them all.
+  task drop_removed_items {
+    restart on @saved, @draft.lines.size
+
+    // The form first follows the new list, or it would take this for the supervisor's own edit.
+    await sleep(1ms)
+    listed = Set.of(@saved.lines.map(it => it.item_id))
+    @draft.lines.retain(it => listed.has(it.item_id.text()))
+  }
+
   <title>"New season"</title>
   <main class="flow">
     <header>
