@@ -78,3 +78,13 @@ test "each line that can't be read is named, and never guessed at" {
       "Line 7 has a quotation mark out of place.",
     ]
 }
+
+test "a heading that puts the counts before the codes doesn't swap them" {
+  expect read("Name\tSold a week\tCode\nBananas\t1850\t4011").rows
+    == [Details { name: "Bananas", code: "4011", weekly_sales: 1_850 }]
+}
+
+test "a first item that lacks its code and count isn't taken for a heading" {
+  expect read("Ornamental corn\t\t\nKale\t4627\t5").problems
+    == ["Line 1 needs a code of 1 to 8 digits."]
+}
