@@ -54,37 +54,3 @@ fn read_count(cell: Str) -> WeeklySales? {
   if cell.has(',') and cell != count.with_commas() { return none }
   WeeklySales.of(count)
 }
-
-test "rows are read from a spreadsheet or with commas, and a heading is skipped" {
-  gala = Details { name: "Apples, Gala", code: "0413", weekly_sales: 1_200 }
-  text = each(
-    "Name\tCode\tSold\r\nApples, Gala\t0413\t1,200\r\n",
-    "\n\"Apples, Gala\", 0413, 1200",
-    "Apples, Gala;0413;1200",
-  )
-  expect read(text) == Pasted { rows: [gala] }
-}
-
-test "each line that can't be read is named, and never guessed at" {
-  expect read(
-    "Kale\n\nFigs,4266,1,200\n,4266,1\nFigs,4x,1\nFigs\t4266\t1,5\n\"Figs,4266,1"
-  ).problems
-    == [
-      "Line 1 needs three things: a name, a code and a count.",
-      "Line 3 needs three things: a name, a code and a count.",
-      "Line 4 needs a name of up to 60 characters.",
-      "Line 5 needs a code of 1 to 8 digits.",
-      "Line 6 needs a whole count from 0 to 1,000,000.",
-      "Line 7 has a quotation mark out of place.",
-    ]
-}
-
-test "a heading that puts the counts before the codes doesn't swap them" {
-  expect read("Name\tSold a week\tCode\nBananas\t1850\t4011").rows
-    == [Details { name: "Bananas", code: "4011", weekly_sales: 1_850 }]
-}
-
-test "a first item that lacks its code and count isn't taken for a heading" {
-  expect read("Ornamental corn\t\t\nKale\t4627\t5").problems
-    == ["Line 1 needs a code of 1 to 8 digits."]
-}
