@@ -40,3 +40,4 @@ Practice:
 - The team is the cashiers who have accepted their invitation and aren't disabled. Supervisors can practice, but aren't in it.
 - A season's counts stay on the supervisor's device until they're saved or canceled, and come back when that supervisor next opens the form. An item that's removed while the form is open drops out of it. If one that they'd counted is removed while it's closed, their counts are only listed, to copy.
 - A pasted row updates the item that has its name, or adds one. A paste removes nothing, and one bad row stops all of it.
+- A paste's columns are the name, the code and the count, unless its first line is a heading that gives another order. A heading has no digits, one column with the word Name, and another with Code or PLU. Any other first line is read as a row.

@@ -52,7 +52,10 @@ view ImportScreen(common: Bool = false) at "/produce/import" in SupervisorShell 
             autofocus
             value={edit @text}
           ></textarea>
-          <small>"Copy three columns from a spreadsheet, or type one item on each line."</small>
+          <small>
+            "Copy three columns from a spreadsheet, or type one item on each line. "
+            "If there are headings, call two of them Name and Code."
+          </small>
         </label>
         <footer>
           <button type="button" on.click={router.push("/produce")}>"Cancel"</button>

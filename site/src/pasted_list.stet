@@ -7,16 +7,22 @@ pub data Pasted { rows: List<Details> = [], problems: List<Text> = [] }
 
 type BadRow { reason: Text }
 
+// Where each thing is among a line's three cells. A heading can give another order.
+type Column = Int where 0 <= it < 3
+data Columns { name: Column = 0, code: Column = 1, count: Column = 2 }
+
 pub fn read(text: Str) -> Pasted {
-  var pasted = Pasted {}, is_first = true
+  var pasted = Pasted {}, columns = Columns {}, is_first = true
   for index, line in text.lines() {
     if line.is_blank() { continue }
-    is_heading = is_first
-      and not line.bytes.any(byte => byte.is_digit())
-      and line.lower_ascii().contains("name")
+    heading = if is_first { read_heading(line) } else { none }
     is_first = false
-    if is_heading { continue }
-    row = read_row(line) catch bad {
+    if heading is some(named) {
+      columns = named
+      continue
+    }
+
+    row = read_row(line, columns) catch bad {
       pasted.problems.push("Line {index + 1} {bad.reason}.")
       continue
     }
@@ -27,25 +33,47 @@ pub fn read(text: Str) -> Pasted {
   pasted
 }
 
-fn read_row(line: Str) -> Details {
-  [name, code, count] = cells_of(line).map(cell => Text(unicode.trim(cell)))
-    else fail BadRow { reason: "needs three things: a name, a code and a count" }
+// Codes and counts look alike, so a line is only a heading if it says which is which.
+fn read_heading(line: Str) -> Columns? {
+  if line.bytes.any(byte => byte.is_digit()) { return none }
+  cells = cells_of(line) catch _ { return none }
+  name = try only_column_with(cells, ["name", "names"])
+  code = try only_column_with(cells, ["code", "codes", "plu"])
+  if name == code { return none }
+  Columns { name, code, count: 3 - name - code }
+}
 
+fn only_column_with(cells: [Text; 3], words: [Str]) -> Column? {
+  all: List<Column> = [0, 1, 2]
+  [only] = all.filter(column => has_any_word(cells[column], words)) else return none
+  only
+}
+
+fn has_any_word(cell: Str, words: [Str]) -> Bool {
+  lowered = cell.lower_ascii()
+  unicode.split_where(lowered, c => not unicode.is_letter(c)).any(word => words.has(word))
+}
+
+fn read_row(line: Str, columns: Columns) -> Details {
+  cells = cells_of(line)
   Details {
-    name: ItemName.of(name) else fail BadRow { reason: "needs a name of up to 60 characters" },
-    code: Code.of(code) else fail BadRow { reason: "needs a code of 1 to 8 digits" },
-    weekly_sales: read_count(count)
+    name: ItemName.of(cells[columns.name])
+      else fail BadRow { reason: "needs a name of up to 60 characters" },
+    code: Code.of(cells[columns.code]) else fail BadRow { reason: "needs a code of 1 to 8 digits" },
+    weekly_sales: read_count(cells[columns.count])
       else fail BadRow { reason: "needs a whole count from 0 to 1,000,000" },
   }
 }
 
-fn cells_of(line: Str) -> List<Text> {
+fn cells_of(line: Str) -> [Text; 3] {
   separator: csv.Separator = if line.has('\t') { '\t' } else if line.has(';') { ';' } else { ',' }
   rows = csv.rows(line, separator) catch _ {
     fail BadRow { reason: "has a quotation mark out of place" }
   }
 
-  rows.first() else []
+  [first, second, third] = (rows.first() else []).map(cell => Text(unicode.trim(cell)))
+    else fail BadRow { reason: "needs three things: a name, a code and a count" }
+  [first, second, third]
 }
 
 // A spreadsheet may write 1200 as 1,200. Any other comma could be a decimal one, so it's refused.

@@ -32,6 +32,11 @@ test "a first item that lacks its code and count isn't taken for a heading" {
     == ["Line 1 needs a code of 1 to 8 digits."]
 }
 
+test "a heading that doesn't say which column has the codes is refused" {
+  heading = each("Name,Sold,Number", "Name,Sold by code,Code", "Code name,Sold,Number")
+  expect read("{heading}\nKale,20,4627").problems == ["Line 1 needs a code of 1 to 8 digits."]
+}
+
 // ## Any sheet
 
 // Some of these look like a heading.
