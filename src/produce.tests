@@ -99,6 +99,16 @@ test "a mistake in an item is explained, and nothing is saved" with scenarios, t
   })
 }
 
+test "a name that only has a second space is already on the list" with scenarios {
+  play(() => {
+    sue = open_store()
+    sue.send(Server.produce.add(Details { name: "Gala apples", code: "4135", weekly_sales: 9 }))
+    twin = Details { name: "Gala  apples", code: "4173", weekly_sales: 9 }
+    expect sue.send(Server.produce.add(twin)) fails e
+      and e.message == "Gala apples is already on the list."
+  })
+}
+
 test "an item is added once, whatever the network does" with scenarios, test_tabs {
   play(() => {
     sue = open_store()
