@@ -16,7 +16,13 @@ pub data Model {
 
 // ## The produce list
 
-fn is_same_name(a: Str, b: Str) -> Bool { a.trim().lower_ascii() == b.trim().lower_ascii() }
+// The words that a cashier would read. A zero-width space and a soft hyphen aren't drawn.
+fn as_read(name: Str) -> List<Text> {
+  drawn = name.replace("\u{200b}", "").replace("\u{ad}", "").replace("\u{a0}", " ")
+  drawn.words().list().map(word => word.lower_ascii())
+}
+
+fn is_same_name(a: Str, b: Str) -> Bool { as_read(a) == as_read(b) }
 
 fn has_clash(stock: [Stocked]) -> Bool {
   stock.any(

@@ -16,6 +16,7 @@ import ./team
 // There are few of each, so that names and codes clash, counts tie, and old answers match again.
 const names: List<ItemName> = [
   "Bananas", " bananas", "Avocados", "LIMES", "Garlic", "figs ", "Kale",
+  "Red yams", "red  yams", "Red\u{a0}yams", "Red\tyams", "\u{200b}Red y\u{ad}ams", "Redyams",
 ]
 
 const codes: List<Code> = ["4011", "04011", "4046", "4048", "4608", "4266", "4627", "1", "2", "3"]
