@@ -28,7 +28,7 @@ Practice:
 - When the counts change, everyone's coverage and practice order change with them, and nobody loses an answer.
 
 ## Other rules that a user would notice
-- A code is 1 to 8 digits, and 0411 isn't 411. A name is up to 60 characters, and its case doesn't tell two items apart. A count is from 0 to 1,000,000, and the list holds up to 2,000 items.
+- A code is 1 to 8 digits, and 0411 isn't 411. A name is up to 60 characters, and case, extra spaces and invisible characters don't tell two items apart. A count is from 0 to 1,000,000, and the list holds up to 2,000 items.
 - A percentage is rounded down to a tenth. With no sales at all, there's no coverage to show.
 - Items that sell equally well are taught in order of name. One with a count of 0 is taught last, and adds nothing to coverage.
 - Once every item is known, the drill reviews the one that has waited longest.

@@ -1,7 +1,6 @@
 // What a pasted list would do to the produce list. The page shows this plan, and the server works
 // it out again before it saves anything.
-import unicode
-import ./item { Details, Listed, max_items }
+import ./item { Details, Listed, max_items, name_key }
 
 // A row updates the item that has its name. If there's none, `before` is none and it adds one.
 pub data Change { before: Listed?, after: Details }
@@ -9,7 +8,7 @@ pub data Change { before: Listed?, after: Details }
 // `changes` leaves out the rows that match their item already.
 pub data Plan { changes: List<Change> = [], problems: List<Text> = [] }
 
-pub spec fn is_same_name(a: Str, b: Str) -> Bool { unicode.name_key(a) == unicode.name_key(b) }
+pub spec fn is_same_name(a: Str, b: Str) -> Bool { name_key(a) == name_key(b) }
 
 // The change gives the row's code and count to the item that has its name, or else adds the row.
 pub spec fn is_change_for(items: [Listed], row: Details, change: Change) -> Bool {
@@ -66,32 +65,32 @@ pub fn plan(items: [Listed], rows: [Details]) -> Plan {
     result.problems.is_empty()
   }
 
-  var unnamed = Map.of(items, it => (unicode.name_key(it.name), copy it))
+  var unnamed = Map.of(items, it => (name_key(it.name), copy it))
   var names = Set<Text>(), planned = Plan {}
   for done, row in rows {
-    invariant every key, it in unnamed { items.has(it) and key == unicode.name_key(it.name) }
+    invariant every key, it in unnamed { items.has(it) and key == name_key(it.name) }
     invariant every it in items {
-      unnamed.has(unicode.name_key(it.name)) or names.has(unicode.name_key(it.name))
+      unnamed.has(name_key(it.name)) or names.has(name_key(it.name))
     }
 
-    invariant every i in 0..done { names.has(unicode.name_key(rows[i].name)) }
+    invariant every i in 0..done { names.has(name_key(rows[i].name)) }
     invariant unnamed.size <= items.size
     invariant every key in names {
-      any i in 0..done { key == unicode.name_key(rows[i].name) }
+      any i in 0..done { key == name_key(rows[i].name) }
     }
 
-    invariant every i in 0..done { not unnamed.has(unicode.name_key(rows[i].name)) }
+    invariant every i in 0..done { not unnamed.has(name_key(rows[i].name)) }
     invariant if has_each_name_once(rows) { planned.problems.is_empty() }
     invariant if planned.problems.is_empty() { has_each_name_once(rows[..done]) }
     invariant if planned.problems.is_empty() {
       are_changes_for(items, rows[..done], planned.changes)
     }
 
-    name_key = unicode.name_key(row.name)
-    if names.has(name_key) { planned.problems.push("{row.name} is listed twice.") }
-    names.add(name_key)
+    row_key = name_key(row.name)
+    if names.has(row_key) { planned.problems.push("{row.name} is listed twice.") }
+    names.add(row_key)
 
-    before = unnamed.swap_remove(name_key)
+    before = unnamed.swap_remove(row_key)
     after = Details { ..row, name: before?.name else row.name }
     if before?.details() != after { planned.changes.push(Change { before, after }) }
   }

@@ -31,6 +31,13 @@ pub fn Listed.details(self) -> Details {
   Details { name: @name, code: @code, weekly_sales: @weekly_sales }
 }
 
+// Names with the same key are one item's. A page draws a run of spaces as one, and doesn't draw
+// some characters at all, so a cashier couldn't tell such names apart.
+pub fn name_key(name: Str) -> Text {
+  drawn = unicode.split_where(name, unicode.is_default_ignorable).join("")
+  unicode.name_key(unicode.words(drawn).join(" "))
+}
+
 // The best seller comes first, and items that sell equally well are in order of name.
 pub fn sort_by_sales(edit items: List<Listed>) {
   items.sort_by(it => (-it.weekly_sales, unicode.name_key(it.name)))

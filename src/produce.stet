@@ -3,7 +3,7 @@ import calls { Edit, Seen }
 import unicode
 import server/backend { Staff, Tx, User }
 import ../share/import_plan { Change }
-import ../share/item { Details, ItemName, Listed, max_items, sort_by_sales }
+import ../share/item { Details, ItemName, Listed, max_items, name_key, sort_by_sales }
 import ./meaning
 import ./state { Item, State }
 
@@ -156,7 +156,7 @@ fn checked_item(db: State, id: Str, details: Details) -> Item {
   claim if succeeds { is_saved_as(details, result) }
 
   item = to_item(details)
-  if db.items.find(it => it.name, unicode.name_key(item.name)) is some((other_id, other))
+  if db.items.find(it => it.name, name_key(item.name)) is some((other_id, other))
       and other_id != id {
     fail calls.invalid("{other.name} is already on the list.", field: "name")
   }

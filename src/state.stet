@@ -1,11 +1,10 @@
 // What the server saves, and the rules that it follows. Rows are held in memory, and each change is
 // synced to a log on disk before the reply is sent.
-import unicode
 import server/members
 import server/private_rows { Private }
 import server/saved_state
 import server/store
-import ../share/item { Code, ItemName, WeeklySales }
+import ../share/item { Code, ItemName, WeeklySales, name_key }
 import ./learning { Outcome }
 import ./roles { Role }
 
@@ -20,7 +19,7 @@ pub data ItemIndexes { code: store.Index<Text>, name: store.Index<Text> }
 pub ItemIndexes is store.Indexes<Text, Item> {
   fn add_keys(edit self, _id: Text, item: Item) {
     @code.add_unique(item.code)
-    @name.add_unique(unicode.name_key(item.name))
+    @name.add_unique(name_key(item.name))
   }
 }
 
