@@ -37,6 +37,11 @@ test "a heading that doesn't say which column has the codes is refused" {
   expect read("{heading}\nKale,20,4627").problems == ["Line 1 needs a code of 1 to 8 digits."]
 }
 
+test "a name may have a semicolon or an inch mark in it" {
+  expect read(`"Apples; red",4016,5`).rows.map(it => it.name) == ["Apples; red"]
+  expect read("Pumpkins 10\"\t4735\t5").rows.map(it => it.name) == [`Pumpkins 10"`]
+}
+
 // ## Any sheet
 
 // Some of these look like a heading.
