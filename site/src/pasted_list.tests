@@ -44,8 +44,11 @@ test "a name may have a semicolon or an inch mark in it" {
 
 // ## Any sheet
 
-// Some of these look like a heading.
-const names: List<ItemName> = ["Kale", "Apples, Gala", "Ornamental corn", "No name plums", "Code 7"]
+// Some of these look like a heading, or like more than one cell.
+const names: List<ItemName> = [
+  "Kale", "Ornamental corn", "No name plums", "Code 7", "Apples, Gala", "Apples; red",
+  "Figs; black, ripe; loose", `Pumpkins 10"`, `"Cuties" mandarins`,
+]
 
 const headings: List<[Str; 3]> = [["Name", "Code", "Sold a week"], ["ITEM_NAME", "PLU", "Units"]]
 
@@ -84,4 +87,9 @@ test "with no heading, every line is read or complained of" (drawn: List<(SheetR
   pasted = read(written(sheet, each('\t', ';', ',')))
   expect pasted.rows == drawn.filter(it => it.1).map(it => it.0.details())
   expect pasted.problems.size == drawn.count(it => not it.1)
+}
+
+test "cells that are copied with no quoting are read as they are" (drawn: List<SheetRow>) {
+  rows = drawn.map(it => it.details())
+  expect read(rows.map(it => cells(it).join("\t")).join("\n")) == Pasted { rows }
 }
