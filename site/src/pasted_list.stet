@@ -65,15 +65,28 @@ fn read_row(line: Str, columns: Columns) -> Details {
   }
 }
 
+// A name may have a comma or a semicolon in it, so the separator is whichever gives three cells.
 fn cells_of(line: Str) -> [Text; 3] {
-  separator: csv.Separator = if line.has('\t') { '\t' } else if line.has(';') { ';' } else { ',' }
-  rows = csv.rows(line, separator) catch _ {
-    fail BadRow { reason: "has a quotation mark out of place" }
+  separators: List<csv.Separator> = if line.has('\t') { ['\t'] } else { [';', ','] }
+  var reason = "needs three things: a name, a code and a count"
+  for separator in separators {
+    if not line.has(separator) { continue }
+
+    // A name such as Pumpkins 10" is copied or typed as it is. Semicolons are tried first, so they
+    // have to be strict, or they would split a name that's quoted between commas.
+    quotes: csv.QuoteMode = if separator == ';' { :strict } else { :allow_stray }
+    repaired = csv.repair(line, separator, csv.Leniency { quotes })
+    rows = csv.rows(repaired, separator) catch _ {
+      reason = "has a quotation mark out of place"
+      continue
+    }
+
+    [first, second, third] =
+      (rows.first() else []).map(cell => Text(unicode.trim(cell))) else continue
+    return [first, second, third]
   }
 
-  [first, second, third] = (rows.first() else []).map(cell => Text(unicode.trim(cell)))
-    else fail BadRow { reason: "needs three things: a name, a code and a count" }
-  [first, second, third]
+  fail BadRow { reason }
 }
 
 // A spreadsheet may write 1200 as 1,200. Any other comma could be a decimal one, so it's refused.
