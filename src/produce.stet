@@ -55,13 +55,11 @@ export mutation add(_: Staff, edit db: State, edit tx: Tx, details: Details) {
 
 export mutation update(_: Staff, edit db: State, id: Text, change: Edit<Details>) -> Details {
   // An edit is saved, as it was entered, exactly when it isn't stale and clashes with no other
-  // item.
+  // item. `over` returns only for the value that the form began from.
   claim every seen: Details {
-    every entered: Details {
-      if identical(change, Edit.of(seen, entered)) {
-        succeeds == (is_current(old db, id, seen) and not clashes_with_another(old db, id, entered))
-          and (fails or is_saved_as(entered, db.items.row(id)))
-      }
+    if change.over(seen) returns entered {
+      succeeds == (is_current(old db, id, seen) and not clashes_with_another(old db, id, entered))
+        and (fails or is_saved_as(entered, db.items.row(id)))
     }
   }
 

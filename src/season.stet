@@ -35,10 +35,8 @@ export query counts(_: Staff, db: State) -> Counts {
 export mutation save(_: Staff, edit db: State, change: Edit<Counts>) -> Counts {
   // A save is accepted exactly when its form began from today's counts, and has one for each item.
   claim every seen: Counts {
-    every entered: Counts {
-      if identical(change, Edit.of(seen, entered)) {
-        succeeds == (are_counts_of(old db, seen) and are_for_same_items(seen, entered))
-      }
+    if change.over(seen) returns entered {
+      succeeds == (are_counts_of(old db, seen) and are_for_same_items(seen, entered))
     }
   }
 
