@@ -119,7 +119,7 @@ test "a count that someone else has changed is named, even on another page"
     tab.click("Previous page")
     change_item(admin, "Kale", it => { it.weekly_sales = 21 })
     wait(2s)
-    tab.click("Save counts")
+    if each(false, true) { tab.press_in("Season", "enter") } else { tab.click("Save counts") }
     expect tab.screen().lines().any(line => line.contains("Kale") and line.contains("“21”"))
     tab.click("Keep mine")
     tab.click("Save counts")

@@ -17,6 +17,7 @@ view SeasonScreen() at "/produce/season" in SupervisorShell {
   live saved = await Server.season.counts()
   live overview = await Server.team.overview()
   var draft = Draft.of(@saved)
+  var has_pressed_save = false
   live planned = with_typed_counts(@items, @draft)
 
   // A removed item has no row to take its count out of, and the server would refuse them all.
@@ -59,7 +60,12 @@ view SeasonScreen() at "/produce/season" in SupervisorShell {
           autocomplete="off"
         />
       </div>
-      <CountsTable items={@items} planned={@planned} draft={edit @draft}/>
+      <CountsTable
+        items={@items}
+        planned={@planned}
+        has_pressed_save={@has_pressed_save}
+        draft={edit @draft}
+      />
       <footer>
         // The row may be on another page of the table, so it's named here.
         if first_unreadable(@items, @draft) is some(name) {
@@ -78,7 +84,7 @@ view SeasonScreen() at "/produce/season" in SupervisorShell {
         >
           "Cancel"
         </button>
-        <button class="primary">"Save counts"</button>
+        <button class="primary" on.click={@has_pressed_save = true}>"Save counts"</button>
       </footer>
     </form>
   </main>
@@ -98,7 +104,12 @@ fn first_unreadable(items: List<Listed>, draft: Draft<Counts>) -> Text? {
   items.first_where(it => it.id == line.item_id.text())?.name
 }
 
-view CountsTable(items: List<Listed>, planned: List<Listed>, edit draft: Draft<Counts>) {
+view CountsTable(
+  items: List<Listed>,
+  planned: List<Listed>,
+  has_pressed_save: Bool,
+  edit draft: Draft<Counts>,
+) {
   live planned_sales = planned.sum(it => it.weekly_sales)
   live columns = [
     data_table.column("name", "Item"),
@@ -154,11 +165,14 @@ view CountsTable(items: List<Listed>, planned: List<Listed>, edit draft: Draft<C
     }
   </data_table.Table>
   <data_table.Footer table={@table}/>
-  <CountsOutOfView items={items} in_view={@table.page.map(it => it.id)} draft={edit @draft}/>
+  if has_pressed_save {
+    <CountsOutOfView items={items} in_view={@table.page.map(it => it.id)} draft={edit @draft}/>
+  }
 }
 
 // A count that someone else has changed too is asked about at its field. Without one, the question
-// wouldn't say which item it's about, or what their count is.
+// wouldn't say which item it's about, or what their count is. Hundreds of these would slow the
+// typing, so they're only drawn for a save.
 view CountsOutOfView(items: List<Listed>, in_view: List<Text>, edit draft: Draft<Counts>) {
   live by_id = Map.of(items, it => (it.id, copy it))
 
