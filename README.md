@@ -13,7 +13,7 @@ Open http://127.0.0.1:8081 and sign in. Under *Produce*, enter your items or sta
 The server also starts with no settings, but nobody can sign in until there's an admin. Admins give roles, and can demote or disable each other. To let people join as cashiers without an invitation, see share/joining.stet.
 
 ## What's proved, and what's tested
-`stet prove` shows the left column, from the saved rows to what the server sends. It takes the store, the sign-in library and Unicode's rules for comparing names on trust, and says nothing of a call that panics.
+`stet prove` shows the left column, from the saved rows to what the server sends. It takes the store and the sign-in library on trust, and says nothing of a call that panics. Which names count as the same is only tested.
 
 | Proved | Only tested |
 |-|-|
@@ -26,7 +26,7 @@ The server also starts with no settings, but nobody can sign in until there's an
 | Saved answers can only be opened for their owner, a supervisor or an admin. What a cashier is sent when they practice, answer or ask for anyone's progress, even a refusal, doesn't depend on another's answers | That no other call tells a cashier about another's practice or email address. How long a reply takes isn't even tested |
 | Only a supervisor or an admin changes the produce list or its counts | Who may sign in, invite, disable, give roles or open Team |
 | Adding, editing or removing an item changes no other item, and saves what was entered. It's refused just when the item has changed or gone since it was shown, a name or a code is taken, or the list is full. Removing one that has gone does nothing | That the forms send what was shown and typed, and what a refusal says |
-| A season's save leaves exactly the counts that were entered, and every name, code and answer as it was. It's refused just when its form is stale, or doesn't list today's items | Its preview, and that it's saved whole through a crash or a race |
+| A season's save leaves exactly the counts that were entered, and every name, code and answer as it was. It's refused just when its form is stale, or doesn't list today's items | Its preview, that the form keeps every count until it's saved, and that it's saved whole through a crash or a race |
 | A paste saves every row's code and count under its name, changes no other item, and removes none. It's refused if the list has changed since its preview, and accepted if it hasn't, nothing clashes, and the items and the rows together come to 2,000 or fewer | Reading the pasted text, refusing one that clashes or overfills the list, accepting one nearer the limit, and that it's saved whole through a crash or a race |
 
 That no two items share a code or a name is checked by the store on every change, and so is who may set a person's name. The rules about who changes the list and the answers cover any mutation that's added later. The other proofs cover the exports that they name, so a new one needs its own. Nothing about the page is proved, apart from two functions in share/, which round a percentage and work out a paste's changes.
