@@ -247,18 +247,25 @@ fn counts_by_name(client: TestClient) -> Map<Text, Int> {
 
 fn Sitting.any_of(edit self, names: [Text]) -> Text { names[@rng.below(names.size)] }
 
+// If someone else's change moves the focused row off the page, Chromium drops keys until a click.
+fn Sitting.fill_in(self, field: Str, text: Str) {
+  @tab.click(field)
+  @tab.type(field, text)
+  expect @tab.value(field) == text
+}
+
 fn Sitting.enter_a_count(edit self) {
   in_view = @tab.texts(css("tbody .item-label"))
   if in_view.is_empty() { return }
   (name, count) = (@any_of(in_view), 2_000 + @rng.below(1_000))
-  @tab.type("{name} sold a week", "{count}")
+  @fill_in("{name} sold a week", "{count}")
   @wanted[name] = count
   @entered[name] = count
 }
 
 fn Sitting.show_other_rows(edit self) {
   search = if @rng.below(3) == 0 { @any_of(@wanted.keys()) } else { "" }
-  @tab.type("Search", search)
+  @fill_in("Search", search)
   wait(1s)
   turn = if @tab.is_disabled("Next page") { "Previous page" } else { "Next page" }
   if @tab.is_enabled(turn) { @tab.click(turn) }
