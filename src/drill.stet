@@ -31,7 +31,7 @@ pub data Feedback { name: Text, code: Text, typed: Text?, outcome: Outcome, is_r
 const lines_shown = 5
 
 // The prompt has the cashier's next number, and names an item of today's that may be asked next.
-spec fn is_due(db: State, cashier: Str, prompt: Prompt) -> Bool {
+spec fn is_next(db: State, cashier: Str, prompt: Prompt) -> Bool {
   prompt.number == meaning.answer_count(db, cashier) + 1
     and meaning.listed_as(db, prompt.item_id) is some(item)
     and prompt.name == item.name
@@ -41,12 +41,12 @@ spec fn is_due(db: State, cashier: Str, prompt: Prompt) -> Bool {
 export query current(user: User, db: State) -> Drill {
   claim succeeds and meaning.is_coverage_of(db, user.id, result.coverage)
   claim succeeds and (result.prompt is none) == (db.items.size() == 0)
-  claim if succeeds and result.prompt is some(prompt) { is_due(db, user.id, prompt) }
+  claim if succeeds and result.prompt is some(prompt) { is_next(db, user.id, prompt) }
 
   reader = access.results_of(user, user.id)
   cards = results.cards(db, reader)
   answered = results.answered(db, reader)
-  proof chooses_what_is_due(db, user.id, cards, answered)
+  proof chooses_what_is_next(db, user.id, cards, answered)
   var unknown = cards.filter(card => not card.is_known())
   unknown.truncate(lines_shown)
   Drill {
@@ -78,9 +78,9 @@ export mutation answer(edit db: State, edit tx: Tx, prompt: Prompt, typed: Code?
     }
   }
 
-  // It's saved as it was typed, against the item that was due.
+  // It's saved as it was typed, against the item that was next.
   claim if succeeds and is_first {
-    is_due(old db, cashier, prompt)
+    is_next(old db, cashier, prompt)
       and meaning.listed_as(old db, prompt.item_id) is some(item)
       and meaning.saved_answer(db, cashier, prompt.number) is some(saved)
       and (saved.item_id, saved.name, saved.code) == (item.id, item.name, item.code)
@@ -105,16 +105,16 @@ export mutation answer(edit db: State, edit tx: Tx, prompt: Prompt, typed: Code?
 
   cards = results.cards(db, reader)
   answered = results.answered(db, reader)
-  proof chooses_what_is_due(db, cashier, cards, answered)
-  due = check_is_due(cards, answered, prompt)
-  proof judges_by_todays_list(db, cards, cards[due], typed)
-  item = cards[due].item
+  proof chooses_what_is_next(db, cashier, cards, answered)
+  next = check_is_next(cards, answered, prompt)
+  proof judges_by_todays_list(db, cards, cards[next], typed)
+  item = cards[next].item
   saved = Answer {
     item_id: item.id,
     name: item.name,
     code: item.code,
     typed,
-    outcome: learning.judge(cards, cards[due], typed),
+    outcome: learning.judge(cards, cards[next], typed),
     at: tx.now,
   }
 
@@ -124,10 +124,10 @@ export mutation answer(edit db: State, edit tx: Tx, prompt: Prompt, typed: Code?
 
 // Returns the position of the prompt's card. The server chooses what's asked, so nobody can pick
 // their own prompts, or be marked on an item that has been renamed since they read it.
-fn check_is_due(cards: [Card], answered: Size, prompt: Prompt) -> Size {
-  if learning.next_card(cards, answered) is some(due)
-      and prompt_for(cards[due], answered) == prompt {
-    return due
+fn check_is_next(cards: [Card], answered: Size, prompt: Prompt) -> Size {
+  if learning.next_card(cards, answered) is some(next)
+      and prompt_for(cards[next], answered) == prompt {
+    return next
   }
 
   fail calls.invalid("The produce list has just changed, so that answer wasn't counted.")

@@ -9,10 +9,10 @@ fn asked(take cards: List<Card>, prompts: Size) -> Text {
   var names = List<Text>()
   for answered in 0..prompts {
     next = next_card(cards, answered) else break
-    edit due = cards[next]
-    names.push(due.item.name)
-    due.answers.insert(0, due.item.code)
-    due.last_prompt = answered + 1
+    edit chosen = cards[next]
+    names.push(chosen.item.name)
+    chosen.answers.insert(0, chosen.item.code)
+    chosen.last_prompt = answered + 1
   }
 
   names.join(" ")

@@ -112,7 +112,7 @@ pub fn Model.unknown(self, who: Int) -> List<Stocked> {
   @by_sales().filter(it => not @knows(who, it))
 }
 
-pub fn Model.due(self, who: Int) -> Stocked? {
+pub fn Model.next(self, who: Int) -> Stocked? {
   (history, unknown) = (@histories[who], @unknown(who))
   just_asked = history[max(0, history.size - 2)..].map(it => it.serial)
   if unknown.first_where(it => not just_asked.has(it.serial)) is some(best) { return best }
@@ -129,9 +129,9 @@ pub fn Model.rung_up_as(self, who: Int, it: Stocked) -> Text? {
   wrong.filter_map(code => @rings_up(code)).first()
 }
 
-// Answers the prompt that's due, and returns what the cashier is told.
+// Answers the next prompt, and returns what the cashier is told.
 pub fn Model.answer(edit self, who: Int, code: Code?) -> Feedback {
-  asked = @due(who) else panic("there's no produce")
+  asked = @next(who) else panic("there's no produce")
   outcome: Outcome = if code is none {
     :passed
   } else if code == asked.details.code {

@@ -123,7 +123,7 @@ fn Day.change_list(edit self) {
 
 // The list may change between reading a prompt and answering it, and an answer may be sent again.
 fn Day.practice(edit self, who: Int) {
-  read = @model.due(who) else return
+  read = @model.next(who) else return
   prompt = prompt_of(@cashiers[who])
   typed: Code? = match @rng.below(12) {
     0 => none
@@ -133,8 +133,8 @@ fn Day.practice(edit self, who: Int) {
   }
 
   if @rng.below(10) == 0 { @change_list() }
-  due = @model.due(who)
-  if due?.serial != read.serial or due?.details.name != read.details.name {
+  next = @model.next(who)
+  if next?.serial != read.serial or next?.details.name != read.details.name {
     expect @cashiers[who].send(Server.drill.answer(prompt, typed)) fails e and e.code == "not_due"
     return
   }
@@ -154,7 +154,7 @@ fn Day.check_practice(self, who: Int) {
   shown = @cashiers[who].send(Server.drill.current())
   expect shown.coverage == @model.coverage(who)
   expect shown.prompt.map(it => (it.number, it.name))
-    == @model.due(who).map(it => (@model.histories[who].size + 1, it.details.name))
+    == @model.next(who).map(it => (@model.histories[who].size + 1, it.details.name))
   expect shown.receipt == @model.receipt(who)
 
   var to_learn = @model.unknown(who)

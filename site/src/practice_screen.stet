@@ -19,7 +19,7 @@ view PracticeScreen() at "/" in Shell {
     if @current.prompt is some(prompt) {
       <div class="practice">
         <CoverageMeter coverage={@current.coverage}/>
-        <Till due={prompt}/>
+        <Till next={prompt}/>
         <ToLearn current={@current}/>
         <Receipt lines={@current.receipt}/>
       </div>

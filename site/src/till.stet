@@ -9,12 +9,12 @@ type Reply = answered(Feedback) | not_counted(reason: Text)
 
 fn is_miss(feedback: Feedback) -> Bool { feedback.outcome is not (:right | :learned) }
 
-pub view Till(due: Prompt) {
+pub view Till(next: Prompt) {
   // Once someone starts typing, their prompt stays, even if new counts put another item first.
   // Otherwise they could be marked on a name that they never read.
   var held: Prompt? = none
   var reply: Reply? = none
-  live prompt = @held else due
+  live prompt = @held else next
 
   fn submit(typed: Code?) {
     @held = @prompt

@@ -1,7 +1,7 @@
 // Carries what learning.stet proves of any cards over to the saved rows that they were made from.
 part of drill
 
-proof fn chooses_what_is_due(db: State, cashier: Str, cards: [Card], answered: Size) {
+proof fn chooses_what_is_next(db: State, cashier: Str, cards: [Card], answered: Size) {
   require is_permutation(cards.map(card => card.item), meaning.todays_list(db))
   require every card in cards { card == meaning.card_of(db, cashier, card.item) }
   require answered == meaning.answer_count(db, cashier)
