@@ -1,6 +1,7 @@
 // The rules of the drill: what's known, what that covers, and what to ask next. They're worked out
 // afresh from the answers and today's list, so a new code or a new count takes effect at once.
 import ../share/item { Code, Listed }
+import ./checks { Wait }
 
 // How many prompts an item sits out. Asked again at once, it could be typed without being learned.
 const rest = 2
@@ -10,6 +11,7 @@ pub data Card {
   item: Listed,
   answers: List<Code?> = [],  // The newest is first, and "I don't know" is none.
   last_prompt: Size = 0,      // A cashier's prompts are numbered from 1, so 0 means never.
+  wait: Wait? = none,         // Only a known item has one.
 }
 
 // How many of the latest answers match the current code, up to the two that make it known.

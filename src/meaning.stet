@@ -2,6 +2,7 @@
 // written to be obvious and not to be fast. Keep it apart from the code that it judges.
 import server/private_rows
 import ../share/item { Code, Listed }
+import ./checks { Stage, Wait }
 import ./learning { Card, Coverage, Outcome }
 import ./state { Answer, State }
 
@@ -53,13 +54,18 @@ pub spec fn typed_at(db: State, cashier: Str, number: Size) -> Code? {
   (try saved_answer(db, cashier, number)).typed
 }
 
-// The item, with that cashier's own last two answers for it.
+// The item, with that cashier's own last two answers for it, and its wait.
 pub spec fn card_of(db: State, cashier: Str, item: Listed) -> Card {
   last = last_asked(db, cashier, item.id) else return Card { item }
   newest = typed_at(db, cashier, last)
   previous = last_below(db, cashier, item.id, last)
     else return Card { item, answers: [newest], last_prompt: last }
-  Card { item, answers: [newest, typed_at(db, cashier, previous)], last_prompt: last }
+  Card {
+    item,
+    answers: [newest, typed_at(db, cashier, previous)],
+    last_prompt: last,
+    wait: wait_of(db, cashier, item),
+  }
 }
 
 // ## Coverage
@@ -84,6 +90,33 @@ pub spec fn is_coverage_of(db: State, cashier: Str, shown: Coverage) -> Bool {
     and shown.all_sales == todays_list(db).sum(item => item.weekly_sales)
     and shown.known_items == known_items(db, cashier)
     and shown.all_items == db.items.size()
+}
+
+// ## Checks
+
+// The item's wait as it stood after answer `number`, going by today's code.
+pub spec fn wait_after(db: State, cashier: Str, item: Listed, number: Size) -> Wait? {
+  decreases number
+
+  answer = try saved_answer(db, cashier, number)
+  previous = try last_below(db, cashier, item.id, number)
+  if answer.typed != some(item.code) or typed_at(db, cashier, previous) != some(item.code) {
+    return none
+  }
+
+  wait = wait_after(db, cashier, item, previous)
+    else return Wait { stage: :learned, ends: answer.at + 20h }
+  if answer.at < wait.ends { return wait }
+  match wait.stage {
+    :learned => Wait { stage: :passed_once, ends: answer.at + 24h * 3 }
+    :passed_once => Wait { stage: :passed_twice, ends: answer.at + 24h * 7 }
+    :passed_twice => Wait { stage: :passed_thrice, ends: answer.at + 24h * 21 }
+    else => Wait { stage: :passed_more, ends: answer.at + 24h * 60 }
+  }
+}
+
+pub spec fn wait_of(db: State, cashier: Str, item: Listed) -> Wait? {
+  wait_after(db, cashier, item, try last_asked(db, cashier, item.id))
 }
 
 // ## The next item

@@ -3,6 +3,7 @@ part proofs/results
 
 import server/private_rows { Private, Reader }
 import ../share/item { Listed }
+import ./checks { Wait }
 import ./learning { Card }
 import ./meaning
 import ./produce
@@ -10,14 +11,17 @@ import ./state { Answer, State }
 
 pub data Numbered { number: Size, answer: Answer }
 
-fn opened(reader: Reader, stored: Private<Answer>) -> Answer {
-  copy (stored.read(reader) else panic("an answer is saved under its owner's id"))
+fn opened(reader: Reader, stored: Private<Answer>) -> read Answer {
+  from stored
+
+  stored.read(reader) else panic("an answer is saved under its owner's id")
 }
 
 pub fn answered(db: State, reader: Reader) -> Size { db.answers.count_under(reader.owner) }
 
 pub fn answer_to(db: State, reader: Reader, number: Size) -> Answer? {
-  opened(reader, try db.answers.get((reader.owner, number)))
+  stored = try db.answers.get((reader.owner, number))
+  copy opened(reader, stored)
 }
 
 // The newest comes first.
@@ -53,45 +57,18 @@ pub fn cards(db: State, reader: Reader) -> List<Card> {
   found
 }
 
-// Only the last two answers count, so this takes no longer as the history grows.
 fn card_for(db: State, reader: Reader, item: Listed) -> Card {
   claim result == meaning.card_of(db, reader.owner, item)
 
-  for_item = db.answers.all_with_key(it => it.item, (reader.owner, item.id))
-  last_two = for_item.reversed().limit(2).to_list()
-
-  // These rows are answers for the item, with the newest first, and no later answer is left out.
-  prove every (key, _) in last_two {
-    key.0 == reader.owner and meaning.is_answer_for(db, reader.owner, item.id, key.1)
+  rows = db.answers.all_with_key(it => it.item, (reader.owner, item.id)).to_list()
+  var wait: Wait? = none, was_right = false
+  for (_, stored) in rows {
+    answer = opened(reader, stored)
+    is_right = answer.typed == item.code
+    wait = if is_right and was_right { checks.after_right_answer(wait, answer.at) } else { none }
+    was_right = is_right
   }
 
-  prove if last_two.size == 2 { last_two[0].0.1 > last_two[1].0.1 }
-  prove every n: Size {
-    if meaning.is_answer_for(db, reader.owner, item.id, n) {
-      db.answers.rows_with(it => it.item, (reader.owner, item.id)).has((reader.owner, n))
-    }
-  }
-
-  prove every n: Size {
-    if meaning.is_answer_for(db, reader.owner, item.id, n) {
-      last_two.size > 0 and n <= last_two[0].0.1
-    }
-  }
-
-  prove every n: Size {
-    if meaning.is_answer_for(db, reader.owner, item.id, n) and n < last_two[0].0.1 {
-      last_two.size > 1 and n <= last_two[1].0.1
-    }
-  }
-
-  prove meaning.last_asked(db, reader.owner, item.id) == last_two.first()?.0.1
-  prove if last_two.size > 0 {
-    meaning.last_below(db, reader.owner, item.id, last_two[0].0.1) == last_two.get(1)?.0.1
-  }
-
-  Card {
-    item,
-    answers: last_two.map(((_, stored)) => opened(reader, stored).typed),
-    last_prompt: last_two.first()?.0.1 else 0,
-  }
+  last_two = List.filled_by(min(2, rows.size), i => opened(reader, rows[rows.size - 1 - i].1).typed)
+  Card { item, answers: last_two, last_prompt: rows.last()?.0.1 else 0, wait }
 }
