@@ -2,7 +2,7 @@
 part proofs/drill
 
 import calls
-import server/backend { Tx, User }
+import server/backend { Now, Tx, User }
 import server/private_rows { Private }
 import ../share/item { Code }
 import ./access
@@ -12,7 +12,13 @@ import ./results
 import ./state { Answer, State }
 
 // Each cashier's prompts are numbered from 1, and each number takes one answer.
-pub data Prompt { number: Size, item_id: Text, name: Text }
+pub data Prompt {
+  number: Size,
+  item_id: Text,
+  name: Text,
+  is_check: Bool = false,
+  until: Moment? = none,  // when the next check falls due, which may put another item first
+}
 
 pub data Unlearned { key id: Text, name: Text, weekly_sales: Int, streak: Int }
 pub data ReceiptLine { key number: Size, name: Text, outcome: Outcome }
@@ -31,26 +37,32 @@ pub data Feedback { name: Text, code: Text, typed: Text?, outcome: Outcome, is_r
 const lines_shown = 5
 
 // The prompt has the cashier's next number, and names an item of today's that may be asked next.
-spec fn is_next(db: State, cashier: Str, prompt: Prompt) -> Bool {
+spec fn is_next(db: State, cashier: Str, prompt: Prompt, now: Moment) -> Bool {
   prompt.number == meaning.answer_count(db, cashier) + 1
     and meaning.listed_as(db, prompt.item_id) is some(item)
     and prompt.name == item.name
-    and meaning.may_be_asked(db, cashier, item)
+    and meaning.may_be_asked(db, cashier, item, now)
 }
 
-export query current(user: User, db: State) -> Drill {
+spec fn is_for(prompt: Prompt, shown: Drill) -> Bool {
+  shown.prompt is some(it)
+    and (it.number, it.item_id, it.name) == (prompt.number, prompt.item_id, prompt.name)
+}
+
+export query current(user: User, db: State, now: Now) -> Drill {
   claim succeeds and meaning.is_coverage_of(db, user.id, result.coverage)
   claim succeeds and (result.prompt is none) == (db.items.size() == 0)
-  claim if succeeds and result.prompt is some(prompt) { is_next(db, user.id, prompt) }
+  claim if succeeds and result.prompt is some(prompt) { is_next(db, user.id, prompt, now) }
 
   reader = access.results_of(user, user.id)
   cards = results.cards(db, reader)
   answered = results.answered(db, reader)
-  proof chooses_what_is_next(db, user.id, cards, answered)
+  proof chooses_what_is_next(db, user.id, cards, answered, now)
   var unknown = cards.filter(card => not card.is_known())
   unknown.truncate(lines_shown)
   Drill {
-    prompt: learning.next_card(cards, answered).map(next => prompt_for(cards[next], answered)),
+    prompt: learning.next_card(cards, answered, now)
+      .map(next => prompt_for(cards, next, answered, now)),
     coverage: learning.coverage(cards),
     to_learn: unknown.map(unlearned),
     receipt: results.latest(db, reader, lines_shown).map(receipt_line),
@@ -60,6 +72,7 @@ export query current(user: User, db: State) -> Drill {
 // `typed` is none for "I don't know".
 export mutation answer(edit db: State, edit tx: Tx, prompt: Prompt, typed: Code?) -> Feedback {
   spec cashier = (old tx).user_id
+  spec now = (old tx).now
   spec key = (cashier, prompt.number)
   spec is_first = (old db.answers).row(key) is none
 
@@ -71,16 +84,32 @@ export mutation answer(edit db: State, edit tx: Tx, prompt: Prompt, typed: Code?
   // Nothing but the answers changes, so none is copied to where another cashier could read it.
   claim identical(db, State { ..old db, answers: db.answers })
 
-  // A first answer is accepted exactly when it's for the prompt that the practice screen is given.
+  // A first answer is accepted if the practice screen was given its prompt, however long ago.
   claim every user: User {
-    if is_first and user.id == cashier and current(user, old db) returns shown {
-      succeeds == (shown.prompt == some(prompt))
+    every then: Now {
+      if user.id == cashier and then <= now and current(user, old db, then) returns shown {
+        if shown.prompt == some(prompt) { succeeds }
+      }
+    }
+  }
+
+  // It's accepted only for the item that's next now, or that was just before its `until`.
+  claim every user: User {
+    every then: Now {
+      if is_first
+          and user.id == cashier
+          and then == last_moment(prompt, now)
+          and current(user, old db, now) returns latest
+          and current(user, old db, then) returns earlier {
+        succeeds == (is_for(prompt, latest) or is_for(prompt, earlier))
+      }
     }
   }
 
   // It's saved as it was typed, against the item that was next.
   claim if succeeds and is_first {
-    is_next(old db, cashier, prompt)
+    (is_next(old db, cashier, prompt, now)
+        or is_next(old db, cashier, prompt, last_moment(prompt, now)))
       and meaning.listed_as(old db, prompt.item_id) is some(item)
       and meaning.saved_answer(db, cashier, prompt.number) is some(saved)
       and (saved.item_id, saved.name, saved.code) == (item.id, item.name, item.code)
@@ -105,16 +134,16 @@ export mutation answer(edit db: State, edit tx: Tx, prompt: Prompt, typed: Code?
 
   cards = results.cards(db, reader)
   answered = results.answered(db, reader)
-  proof chooses_what_is_next(db, cashier, cards, answered)
-  next = check_is_next(cards, answered, prompt)
-  proof judges_by_todays_list(db, cards, cards[next], typed)
+  proof chooses_what_is_next(db, cashier, cards, answered, tx.now)
+  next = check_is_next(cards, answered, prompt, tx.now)
+  proof judges_by_todays_list(db, cards, cards[next], typed, tx.now)
   item = cards[next].item
   saved = Answer {
     item_id: item.id,
     name: item.name,
     code: item.code,
     typed,
-    outcome: learning.judge(cards, cards[next], typed),
+    outcome: learning.judge(cards, cards[next], typed, tx.now),
     at: tx.now,
   }
 
@@ -124,18 +153,38 @@ export mutation answer(edit db: State, edit tx: Tx, prompt: Prompt, typed: Code?
 
 // Returns the position of the prompt's card. The server chooses what's asked, so nobody can pick
 // their own prompts, or be marked on an item that has been renamed since they read it.
-fn check_is_next(cards: [Card], answered: Size, prompt: Prompt) -> Size {
-  if learning.next_card(cards, answered) is some(next)
-      and prompt_for(cards[next], answered) == prompt {
-    return next
+fn check_is_next(cards: [Card], answered: Size, prompt: Prompt, now: Moment) -> Size {
+  if prompt.number == answered + 1 {
+    if position_at(cards, answered, prompt, now) is some(next) { return next }
+    if position_at(cards, answered, prompt, last_moment(prompt, now)) is some(next) { return next }
   }
 
   fail calls.invalid("The produce list has just changed, so that answer wasn't counted.")
     .with_code("not_due")
 }
 
-fn prompt_for(card: Card, answered: Size) -> Prompt {
-  Prompt { number: answered + 1, item_id: card.item.id, name: card.item.name }
+// Returns none unless the prompt's item is the one to ask at that time.
+fn position_at(cards: [Card], answered: Size, prompt: Prompt, at: Moment) -> Size? {
+  next = try learning.next_card(cards, answered, at)
+  item = cards[next].item
+  if item.id == prompt.item_id and item.name == prompt.name { next } else { none }
+}
+
+// A prompt still counts once a check has fallen due, so it's judged as things stood just before.
+// A forged `until` can only put off the cashier's own checks.
+fn last_moment(prompt: Prompt, now: Moment) -> Moment {
+  if prompt.until is some(until) and until <= now { until - 1us } else { now }
+}
+
+fn prompt_for(cards: [Card], next: Size, answered: Size, now: Moment) -> Prompt {
+  card = cards[next]
+  Prompt {
+    number: answered + 1,
+    item_id: card.item.id,
+    name: card.item.name,
+    is_check: card.is_due(now),
+    until: learning.next_check(cards, now),
+  }
 }
 
 fn unlearned(card: Card) -> Unlearned {

@@ -1,5 +1,5 @@
-// The rules of the drill: what's known, what that covers, and what to ask next. They're worked out
-// afresh from the answers and today's list, so a new code or a new count takes effect at once.
+// The rules of the drill: what's known, what's due, and what to ask next. They're worked out afresh
+// from the answers, today's list and the time, so a new code or a new count takes effect at once.
 import ../share/item { Code, Listed }
 import ./checks { Wait }
 
@@ -71,6 +71,20 @@ pub fn coverage(cards: [Card]) -> Coverage {
   covered
 }
 
+// When a known item's check falls due. One that doesn't sell is only ever reviewed.
+pub fn Card.check_at(self) -> Moment? {
+  if @item.weekly_sales > 0 { @wait?.ends } else { none }
+}
+
+pub fn Card.is_due(self, now: Moment) -> Bool { @check_at() is some(at) and at <= now }
+
+// When the first check that isn't due yet falls due.
+pub fn next_check(cards: [Card], now: Moment) -> Moment? {
+  cards.filter_map(it => it.check_at()).filter(at => at > now).min()
+}
+
+fn Card.needs_asking(self, now: Moment) -> Bool { not @is_known() or @is_due(now) }
+
 fn Card.is_resting(self, answered: Size) -> Bool {
   claim result == (@last_prompt >= 1 and @last_prompt >= answered - 1)
 
@@ -79,31 +93,33 @@ fn Card.is_resting(self, answered: Size) -> Bool {
 
 // Returns the position of the card to ask next, for a cashier who has answered this many prompts.
 // Of cards that tie, it's the first.
-pub fn next_card(cards: [Card], answered: Size) -> Size? {
+pub fn next_card(cards: [Card], answered: Size, now: Moment) -> Size? {
   claim (result is none) == cards.is_empty()
   claim if result is some(next) { next < cards.size }
 
-  // Nobody spends a prompt on what they know while there's something that they don't.
-  claim if result is some(next) and cards[next].is_known() { cards.all(it => it.is_known()) }
+  // Nobody spends a prompt on what they know while something is unknown or due.
+  claim if result is some(next) and not cards[next].needs_asking(now) {
+    cards.all(it => it.is_known() and not it.is_due(now))
+  }
 
-  // An unknown item is only passed over for one that sells as well, unless it has just been asked.
+  // Such an item is only passed over for one that sells as well, unless it has just been asked.
   claim every card in cards {
-    if result is some(next) and not card.is_known() and not card.is_resting(answered) {
+    if result is some(next) and card.needs_asking(now) and not card.is_resting(answered) {
       not cards[next].is_resting(answered)
         and cards[next].item.weekly_sales >= card.item.weekly_sales
     }
   }
 
-  // If the only unknown items have just been asked, they take turns.
+  // If the only such items have just been asked, they take turns.
   claim every card in cards {
-    if result is some(next) and not card.is_known() and cards[next].is_resting(answered) {
+    if result is some(next) and card.needs_asking(now) and cards[next].is_resting(answered) {
       cards[next].last_prompt <= card.last_prompt
     }
   }
 
-  // Once everything is known, the item that has waited longest is reviewed.
+  // With nothing unknown or due, the item that has waited longest is reviewed.
   claim every card in cards {
-    if result is some(next) and cards[next].is_known() {
+    if result is some(next) and not cards[next].needs_asking(now) {
       cards[next].last_prompt <= card.last_prompt
     }
   }
@@ -111,15 +127,15 @@ pub fn next_card(cards: [Card], answered: Size) -> Size? {
   if cards.is_empty() { return none }
   var next: Size = 0
   for position, card in cards {
-    if card.turn(answered) < cards[next].turn(answered) { next = position }
+    if card.turn(answered, now) < cards[next].turn(answered, now) { next = position }
   }
 
   next
 }
 
 // The card whose turn is lowest is asked.
-fn Card.turn(self, answered: Size) -> (Int, Int) {
-  if @is_known() {
+fn Card.turn(self, answered: Size, now: Moment) -> (Int, Int) {
+  if not @needs_asking(now) {
     (2, @last_prompt)
   } else if @is_resting(answered) {
     (1, @last_prompt)
@@ -128,11 +144,12 @@ fn Card.turn(self, answered: Size) -> (Int, Int) {
   }
 }
 
-// What came of an answer. `learned` is a right one that makes its item known.
-pub type Outcome = right | learned | charged_for(name: Text) | no_such_code | passed
+// What came of an answer. `learned` is a right one that makes its item known, and `remembered` is
+// one that passes a check. `passed` is "I don't know".
+pub type Outcome = right | learned | charged_for(name: Text) | no_such_code | passed | remembered
 
-pub fn judge(cards: [Card], asked: Card, typed: Code?) -> Outcome {
-  claim (result is :right | :learned) == (typed == some(asked.item.code))
+pub fn judge(cards: [Card], asked: Card, typed: Code?, now: Moment) -> Outcome {
+  claim (result is :right | :learned | :remembered) == (typed == some(asked.item.code))
   claim (result is :passed) == (typed is none)
 
   // A cashier is only told that they've learned an item if this answer is what makes it known.
@@ -150,7 +167,8 @@ pub fn judge(cards: [Card], asked: Card, typed: Code?) -> Outcome {
 
   code = typed else return :passed
   if code == asked.item.code {
-    return if asked.streak() == 1 { :learned } else { :right }
+    if asked.streak() == 1 { return :learned }
+    return if asked.wait is some(wait) and wait.ends <= now { :remembered } else { :right }
   }
 
   other = cards.first_where(it => it.item.code == code) else return :no_such_code

@@ -8,7 +8,7 @@ fn card(name: ItemName, weekly_sales: WeeklySales, answers: List<Code?> = []) ->
 fn asked(take cards: List<Card>, prompts: Size) -> Text {
   var names = List<Text>()
   for answered in 0..prompts {
-    next = next_card(cards, answered) else break
+    next = next_card(cards, answered, Moment.epoch()) else break
     edit chosen = cards[next]
     names.push(chosen.item.name)
     chosen.answers.insert(0, chosen.item.code)

@@ -119,7 +119,19 @@ pub spec fn wait_of(db: State, cashier: Str, item: Listed) -> Wait? {
   wait_after(db, cashier, item, try last_asked(db, cashier, item.id))
 }
 
+pub spec fn check_at(db: State, cashier: Str, item: Listed) -> Moment? {
+  if item.weekly_sales == 0 { none } else { wait_of(db, cashier, item)?.ends }
+}
+
+pub spec fn is_due(db: State, cashier: Str, item: Listed, now: Moment) -> Bool {
+  check_at(db, cashier, item) is some(at) and at <= now
+}
+
 // ## The next item
+
+spec fn is_settled(db: State, cashier: Str, item: Listed, now: Moment) -> Bool {
+  knows(db, cashier, item) and not is_due(db, cashier, item, now)
+}
 
 // Prompts are numbered from 1, so 0 means never.
 spec fn asked_at(db: State, cashier: Str, item: Listed) -> Size {
@@ -131,10 +143,19 @@ spec fn is_one_of_last_two(db: State, cashier: Str, item: Listed) -> Bool {
 }
 
 // Whether `item` may be asked while `other` waits.
-pub spec fn may_go_before(db: State, cashier: Str, item: Listed, other: Listed) -> Bool {
+pub spec fn may_go_before(
+  db: State,
+  cashier: Str,
+  item: Listed,
+  other: Listed,
+  now: Moment,
+) -> Bool {
   has_waited_as_long = asked_at(db, cashier, item) <= asked_at(db, cashier, other)
-  if knows(db, cashier, item) { return knows(db, cashier, other) and has_waited_as_long }
-  if knows(db, cashier, other) { return true }
+  if is_settled(db, cashier, item, now) {
+    return is_settled(db, cashier, other, now) and has_waited_as_long
+  }
+
+  if is_settled(db, cashier, other, now) { return true }
   if is_one_of_last_two(db, cashier, item) {
     return is_one_of_last_two(db, cashier, other) and has_waited_as_long
   }
@@ -142,8 +163,8 @@ pub spec fn may_go_before(db: State, cashier: Str, item: Listed, other: Listed) 
   is_one_of_last_two(db, cashier, other) or item.weekly_sales >= other.weekly_sales
 }
 
-pub spec fn may_be_asked(db: State, cashier: Str, item: Listed) -> Bool {
-  every other in todays_list(db) { may_go_before(db, cashier, item, other) }
+pub spec fn may_be_asked(db: State, cashier: Str, item: Listed, now: Moment) -> Bool {
+  every other in todays_list(db) { may_go_before(db, cashier, item, other, now) }
 }
 
 // ## What comes of an answer
@@ -151,7 +172,7 @@ pub spec fn may_be_asked(db: State, cashier: Str, item: Listed) -> Bool {
 // A wrong code is put down to one of today's items that has that code, whenever there is one.
 pub spec fn is_outcome_of(db: State, item: Listed, typed: Code?, outcome: Outcome) -> Bool {
   code = typed else return outcome is :passed
-  if code == item.code { return outcome is :right | :learned }
+  if code == item.code { return outcome is :right | :learned | :remembered }
   match outcome {
     :charged_for(name) => todays_list(db).any(other => other.code == code and other.name == name)
     :no_such_code => todays_list(db).all(other => other.code != code)

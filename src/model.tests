@@ -6,11 +6,12 @@ import ./learning { Coverage, Outcome, Standing }
 
 // `serial` stands for the server's id, and is never used twice.
 pub data Stocked { serial: Int, details: Details }
-pub data Typed { serial: Int, code: Code?, told: Feedback }
+pub data Typed { serial: Int, code: Code?, hour: Int, told: Feedback }
 
 pub data Model {
   stock: List<Stocked> = [],
   serials: Int = 0,
+  hour: Int = 0,                            // Time passes in whole hours.
   histories: List<List<Typed>> = [[], []],  // one for each cashier, with the oldest answer first
 }
 
@@ -112,11 +113,36 @@ pub fn Model.unknown(self, who: Int) -> List<Stocked> {
   @by_sales().filter(it => not @knows(who, it))
 }
 
+// Returns the hour at which a known item's wait ends, and how many checks it has passed.
+fn Model.wait(self, who: Int, it: Stocked) -> (Int, Int)? {
+  answers = @histories[who].filter(typed => typed.serial == it.serial)
+  last_miss = answers.find_last_where(typed => typed.code != it.details.code) else -1
+  run = answers[last_miss + 1..]
+  var ends = (try run.get(1)).hour + 20, passed = 0
+  for typed in run[2..] {
+    if typed.hour >= ends {
+      ends = typed.hour + 24 * ([3, 7, 21].get(passed) else 60)
+      passed += 1
+    }
+  }
+
+  (ends, passed)
+}
+
+pub fn Model.check_hour(self, who: Int, it: Stocked) -> Int? {
+  if it.details.weekly_sales == 0 { none } else { @wait(who, it)?.0 }
+}
+
+pub fn Model.is_due(self, who: Int, it: Stocked) -> Bool {
+  @check_hour(who, it) is some(hour) and hour <= @hour
+}
+
 pub fn Model.next(self, who: Int) -> Stocked? {
-  (history, unknown) = (@histories[who], @unknown(who))
+  history = @histories[who]
+  wanted = @by_sales().filter(it => not @knows(who, it) or @is_due(who, it))
   just_asked = history[max(0, history.size - 2)..].map(it => it.serial)
-  if unknown.first_where(it => not just_asked.has(it.serial)) is some(best) { return best }
-  choices = if unknown.is_empty() { @by_sales() } else { unknown }
+  if wanted.first_where(it => not just_asked.has(it.serial)) is some(best) { return best }
+  choices = if wanted.is_empty() { @by_sales() } else { wanted }
   choices.min_by(it => history.find_last_where(typed => typed.serial == it.serial) else -1)
 }
 
@@ -129,11 +155,12 @@ pub fn Model.rung_up_as(self, who: Int, it: Stocked) -> Text? {
   wrong.filter_map(code => @rings_up(code)).first()
 }
 
-// Answers the next prompt, and returns what the cashier is told.
-pub fn Model.answer(edit self, who: Int, code: Code?) -> Feedback {
-  asked = @next(who) else panic("there's no produce")
+// Answers a prompt, and returns what the cashier is told.
+pub fn Model.answer(edit self, who: Int, asked: Stocked, code: Code?) -> Feedback {
   outcome: Outcome = if code is none {
     :passed
+  } else if code == asked.details.code and @wait(who, asked) is some((ends, _)) and @hour >= ends {
+    :remembered
   } else if code == asked.details.code {
     if @standing(who, asked) is :halfway { :learned } else { :right }
   } else if @rings_up(code) is some(other) {
@@ -144,7 +171,7 @@ pub fn Model.answer(edit self, who: Int, code: Code?) -> Feedback {
 
   Details { name, code: right_code, .. } = asked.details
   told = Feedback { name, code: right_code, typed: code, outcome, is_repeat: false }
-  @histories[who].push(Typed { serial: asked.serial, code, told })
+  @histories[who].push(Typed { serial: asked.serial, code, hour: @hour, told })
   told
 }
 

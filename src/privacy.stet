@@ -3,7 +3,7 @@
 // Nothing calls this code. Add to it when you add an export that reads the answers.
 part proofs/privacy
 
-import server/backend { Tx, User }
+import server/backend { Now, Tx, User }
 import server/private_rows { Private }
 import ../share/item { Code }
 import ./drill { Prompt }
@@ -24,14 +24,15 @@ fn sent<T, E>(call: fn() -> T fails E) -> Sent<T, E> {
   :replied(call() catch refusal { return :refused(refusal) })
 }
 
-pub fn practice_hides(edit db: State, user: User, secret: Secret) -> ProofOnly<Bool> fails nothing {
+pub fn practice_hides(edit db: State, user: User, now: Now, secret: Secret) -> ProofOnly<Bool>
+    fails nothing {
   claim result
 
   if secret.key.0 == user.id { return proof_only(true) }
-  before = sent(() => drill.current(user, db))
+  before = sent(() => drill.current(user, db, now))
   secret.put_in(edit db)
   proof same_results(old db, db, private_rows.read_as(user.id))
-  after = sent(() => drill.current(user, db))
+  after = sent(() => drill.current(user, db, now))
   proof_only(identical(before, after))
 }
 

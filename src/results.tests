@@ -2,9 +2,9 @@
 // each screen is sent.
 import calls { Edit, Seen }
 import random { Rng }
-import server/scenarios { TestClient, kill, start }
+import server/scenarios { TestClient, kill, move_clock, start }
 import ../share/item { Code, Details, ItemName, WeeklySales }
-import ./account { joined }
+import ./account { joined, signed_in }
 import ./drill { Feedback, Prompt, prompt_of }
 import ./main { play }
 import ./model { Model, Stocked }
@@ -119,12 +119,30 @@ fn Day.change_list(edit self) {
   }
 }
 
+// ## Time
+
+// Several of these end a wait exactly, or fall an hour short of that. The scene's own steps take
+// far less than an hour in all.
+const gaps: List<Int> = [1, 1, 19, 20, 20, 71, 72, 167, 168, 240, 504, 1_440]
+
+fn Day.pass_time(edit self) {
+  hours = gaps[@rng.below(gaps.size)]
+  move_clock(1h * hours)
+  @model.hour += hours
+
+  // A session lasts 30 days.
+  if @model.hour / 720 != (@model.hour - hours) / 720 {
+    (@sue, @cashiers) = (signed_in("sue"), cashier_names.map(name => signed_in(name)))
+  }
+}
+
 // ## A cashier's steps
 
-// The list may change between reading a prompt and answering it, and an answer may be sent again.
+// Time may pass or the list may change between reading a prompt and answering it, and an answer may
+// be sent again.
 fn Day.practice(edit self, who: Int) {
   read = @model.next(who) else return
-  prompt = prompt_of(@cashiers[who])
+  (prompt, stock) = (prompt_of(@cashiers[who]), copy @model.stock)
   typed: Code? = match @rng.below(12) {
     0 => none
     1 => @any_item()?.details.code
@@ -139,7 +157,9 @@ fn Day.practice(edit self, who: Int) {
     return
   }
 
-  expect @cashiers[who].send(Server.drill.answer(prompt, typed)) == @model.answer(who, typed)
+  asked = next else never
+  if @model.stock == stock and @rng.below(10) == 0 { @pass_time() }
+  expect @cashiers[who].send(Server.drill.answer(prompt, typed)) == @model.answer(who, asked, typed)
   if @rng.below(10) == 0 {
     index = @rng.below(@model.histories[who].size)
     again = Server.drill.answer(Prompt { ..prompt, number: index + 1 }, read.details.code)
@@ -153,8 +173,8 @@ fn Day.practice(edit self, who: Int) {
 fn Day.check_practice(self, who: Int) {
   shown = @cashiers[who].send(Server.drill.current())
   expect shown.coverage == @model.coverage(who)
-  expect shown.prompt.map(it => (it.number, it.name))
-    == @model.next(who).map(it => (@model.histories[who].size + 1, it.details.name))
+  expect shown.prompt.map(it => (it.number, it.name, it.is_check)) == @model.next(who)
+    .map(it => (@model.histories[who].size + 1, it.details.name, @model.is_due(who, it)))
   expect shown.receipt == @model.receipt(who)
 
   var to_learn = @model.unknown(who)
@@ -202,7 +222,8 @@ fn Day.listing(self) -> List<(Text, Text, Int)> {
   @model.by_sales().map(it => (it.details.name, it.details.code, it.details.weekly_sales))
 }
 
-test "every screen agrees with a plain model, however the list changes" (seed: u8) with scenarios {
+test "every screen agrees with a plain model, as time and the list change" (seed: u8)
+    with scenarios {
   set_time_limit(5m)
   play(() => {
     var day = Day {
@@ -220,6 +241,7 @@ test "every screen agrees with a plain model, however the list changes" (seed: u
       who = day.rng.below(2)
       day.practice(who)
       if day.rng.below(steps_per_change) == 0 { day.change_list() }
+      if day.rng.below(8) == 0 { day.pass_time() }
       if step == 30 {
         kill()
         start([])

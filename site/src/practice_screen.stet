@@ -88,6 +88,7 @@ view Receipt(lines: List<ReceiptLine>) {
           match line.outcome {
             :right => <b class="success">"right"</b>
             :learned => <b class="success">"learned"</b>
+            :remembered => <b class="success">"check passed"</b>
             :charged_for(other) => <b class="danger">"rang up {other}"</b>
             :no_such_code => <b class="danger">"no such code"</b>
             :passed => <b>"didn't know"</b>

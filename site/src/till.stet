@@ -7,7 +7,7 @@ import ./item_label { Picture }
 // What the till says about the last answer.
 type Reply = answered(Feedback) | not_counted(reason: Text)
 
-fn is_miss(feedback: Feedback) -> Bool { feedback.outcome is not (:right | :learned) }
+fn is_miss(feedback: Feedback) -> Bool { feedback.outcome is not (:right | :learned | :remembered) }
 
 pub view Till(next: Prompt) {
   // Once someone starts typing, their prompt stays, even if new counts put another item first.
@@ -56,6 +56,10 @@ view Verdict(feedback: Feedback) {
   } else if feedback.outcome is :learned {
     <p class="success">
       <Icon name={icons.sparkles}/>"Right twice running. You know {feedback.name}!"
+    </p>
+  } else if feedback.outcome is :remembered {
+    <p class="success">
+      <Icon name={icons.badge_check}/>"Check passed. You've kept {feedback.name}!"
     </p>
   } else if feedback.outcome is :right {
     <p class="success"><Icon name={icons.check}/>"{feedback.name}: right."</p>

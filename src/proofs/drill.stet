@@ -1,24 +1,24 @@
 // Carries what learning.stet proves of any cards over to the saved rows that they were made from.
 part of drill
 
-proof fn chooses_what_is_next(db: State, cashier: Str, cards: [Card], answered: Size) {
+proof fn chooses_what_is_next(db: State, cashier: Str, cards: [Card], answered: Size, now: Moment) {
   require is_permutation(cards.map(card => card.item), meaning.todays_list(db))
   require every card in cards { card == meaning.card_of(db, cashier, card.item) }
   require answered == meaning.answer_count(db, cashier)
   claim cards.size == db.items.size()
-  claim if learning.next_card(cards, answered) is some(next) {
+  claim if learning.next_card(cards, answered, now) is some(next) {
     meaning.listed_as(db, cards[next].item.id) == some(cards[next].item)
-      and meaning.may_be_asked(db, cashier, cards[next].item)
+      and meaning.may_be_asked(db, cashier, cards[next].item, now)
   }
 
-  if learning.next_card(cards, answered) is some(next) {
+  if learning.next_card(cards, answered, now) is some(next) {
     prove every card in cards {
-      meaning.may_go_before(db, cashier, cards[next].item, card.item)
+      meaning.may_go_before(db, cashier, cards[next].item, card.item, now)
     }
   }
 }
 
-proof fn judges_by_todays_list(db: State, cards: [Card], asked: Card, typed: Code?) {
+proof fn judges_by_todays_list(db: State, cards: [Card], asked: Card, typed: Code?, now: Moment) {
   require is_permutation(cards.map(card => card.item), meaning.todays_list(db))
-  claim meaning.is_outcome_of(db, asked.item, typed, learning.judge(cards, asked, typed))
+  claim meaning.is_outcome_of(db, asked.item, typed, learning.judge(cards, asked, typed, now))
 }
