@@ -2,6 +2,9 @@
 
 const day = 24h
 
+// How long an item stays kept once its wait has ended.
+const grace = day * 7
+
 // Each check that's passed leads to a longer wait.
 pub table Stage | length: Duration {
   learned       | 20h
@@ -19,6 +22,8 @@ table after_a_pass(stage: Stage) -> Stage {
 }
 
 pub data Wait { stage: Stage, ends: Moment }
+
+pub fn Wait.is_kept(self, now: Moment) -> Bool { @stage != :learned and now < @ends + grace }
 
 // Returns an item's wait after a right answer that leaves it known. `wait` is the one that it had,
 // which is none if this answer is what makes it known.

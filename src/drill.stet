@@ -6,7 +6,7 @@ import server/backend { Now, Tx, User }
 import server/private_rows { Private }
 import ../share/item { Code }
 import ./access
-import ./learning { Card, Coverage, Outcome }
+import ./learning { Card, Coverage, Outcome, Retention }
 import ./meaning
 import ./results
 import ./state { Answer, State }
@@ -27,6 +27,7 @@ pub data ReceiptLine { key number: Size, name: Text, outcome: Outcome }
 pub data Drill {
   prompt: Prompt?,  // This is none while the produce list is empty.
   coverage: Coverage,
+  retention: Retention,
   to_learn: List<Unlearned>,
   receipt: List<ReceiptLine>,
 }
@@ -64,6 +65,7 @@ export query current(user: User, db: State, now: Now) -> Drill {
     prompt: learning.next_card(cards, answered, now)
       .map(next => prompt_for(cards, next, answered, now)),
     coverage: learning.coverage(cards),
+    retention: learning.retention(cards, now),
     to_learn: unknown.map(unlearned),
     receipt: results.latest(db, reader, lines_shown).map(receipt_line),
   }

@@ -78,6 +78,19 @@ pub fn Card.check_at(self) -> Moment? {
 
 pub fn Card.is_due(self, now: Moment) -> Bool { @check_at() is some(at) and at <= now }
 
+pub fn Card.is_kept(self, now: Moment) -> Bool { @wait is some(wait) and wait.is_kept(now) }
+
+// The kept share is `kept_sales` divided by all sales.
+pub data Retention { kept_sales: Int, checks_due: Int, next_check: Moment? }
+
+pub fn retention(cards: [Card], now: Moment) -> Retention {
+  Retention {
+    kept_sales: cards.filter(it => it.is_kept(now)).sum(it => it.item.weekly_sales),
+    checks_due: cards.count(it => it.is_due(now)),
+    next_check: next_check(cards, now),
+  }
+}
+
 // When the first check that isn't due yet falls due.
 pub fn next_check(cards: [Card], now: Moment) -> Moment? {
   cards.filter_map(it => it.check_at()).filter(at => at > now).min()

@@ -137,6 +137,20 @@ pub fn Model.is_due(self, who: Int, it: Stocked) -> Bool {
   @check_hour(who, it) is some(hour) and hour <= @hour
 }
 
+pub fn Model.keeps(self, who: Int, it: Stocked) -> Bool {
+  @wait(who, it) is some((ends, passed)) and passed > 0 and @hour - ends < 7 * 24
+}
+
+// The kept sales, how many checks are due, and the hour at which the next one will be.
+pub fn Model.retention(self, who: Int) -> (Int, Int, Int?) {
+  waiting = @stock.filter(it => not @is_due(who, it))
+  (
+    @stock.filter(it => @keeps(who, it)).sum(it => it.details.weekly_sales),
+    @stock.size - waiting.size,
+    waiting.filter_map(it => @check_hour(who, it)).min(),
+  )
+}
+
 pub fn Model.next(self, who: Int) -> Stocked? {
   history = @histories[who]
   wanted = @by_sales().filter(it => not @knows(who, it) or @is_due(who, it))

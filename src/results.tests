@@ -2,10 +2,11 @@
 // each screen is sent.
 import calls { Edit, Seen }
 import random { Rng }
-import server/scenarios { TestClient, kill, move_clock, start }
+import server/scenarios { TestClient, checkpoint, kill, move_clock, start }
 import ../share/item { Code, Details, ItemName, WeeklySales }
 import ./account { joined, signed_in }
 import ./drill { Feedback, Prompt, prompt_of }
+import ./learning { Retention }
 import ./main { play }
 import ./model { Model, Stocked }
 import ./produce { item_named, open_store }
@@ -24,7 +25,7 @@ const counts: List<WeeklySales> = [0, 150, 300, 450, 1_000_000]
 
 const cashier_names: List<Text> = ["ann", "bo"]
 
-type Day { sue: TestClient, cashiers: List<TestClient>, model: Model, rng: Rng }
+type Day { sue: TestClient, cashiers: List<TestClient>, model: Model, rng: Rng, began: Moment }
 
 fn Day.any_count(edit self) -> WeeklySales { counts[@rng.below(counts.size)] }
 fn Day.any_code(edit self) -> Code { codes[@rng.below(codes.size)] }
@@ -136,6 +137,12 @@ fn Day.pass_time(edit self) {
   }
 }
 
+fn Day.hour_of(self, at: Moment?) -> Int? { ((try at) - @began) / 1h }
+
+fn Day.in_hours(self, it: Retention) -> (Int, Int, Int?) {
+  (it.kept_sales, it.checks_due, @hour_of(it.next_check))
+}
+
 // ## A cashier's steps
 
 // Time may pass or the list may change between reading a prompt and answering it, and an answer may
@@ -175,6 +182,7 @@ fn Day.check_practice(self, who: Int) {
   expect shown.coverage == @model.coverage(who)
   expect shown.prompt.map(it => (it.number, it.name, it.is_check)) == @model.next(who)
     .map(it => (@model.histories[who].size + 1, it.details.name, @model.is_due(who, it)))
+  expect @in_hours(shown.retention) == @model.retention(who)
   expect shown.receipt == @model.receipt(who)
 
   var to_learn = @model.unknown(who)
@@ -231,6 +239,7 @@ test "every screen agrees with a plain model, as time and the list change" (seed
       cashiers: cashier_names.map(name => joined(name)),
       model: Model {},
       rng: random.new(seed),
+      began: Moment.from_ms(checkpoint().at),
     }
 
     for it in day.sue.send(Server.produce.list()) { expect day.model.add(it.details()) }
