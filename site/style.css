@@ -41,7 +41,7 @@ fieldset[name=code] { display: contents }
 .picture::before { content: attr(data-picture); font-size: 1.2em; line-height: 1 }
 .code { font-family: ui-monospace, "DejaVu Sans Mono", monospace }
 .field-pair { display: grid; grid-template-columns: 1fr 1fr; gap: 1rem }
-.season-note { font-size: 0.9em }
+.season-note, .kept-meaning { font-size: 0.9em }
 td.code::before { font-family: var(--font-sans) }
 .row-buttons { display: inline-flex; gap: 0.25rem; vertical-align: middle }
 .row-buttons > button { margin-inline: 0 }

@@ -4,6 +4,7 @@ import test_tabs { BrowserTab, css }
 import server/scenarios { TestClient, anonymous, becomes_true, kill, start, wait }
 import ../share/item { Details }
 import ./account { joined }
+import ./checks { first_day, go_to }
 import ./main { play }
 import ./produce { change_item, item_named, open_store }
 
@@ -268,5 +269,59 @@ test "a cashier who comes before the produce is told to wait" with scenarios, te
     expect tab.is_visible("There's nothing to practice yet") and not tab.is_visible("Enter produce")
     _ = open_store()
     expect becomes_true(15s, () => asked_on(tab) == "Bananas")
+  })
+}
+
+// ## Checks
+
+fn figures_on(tab: BrowserTab) -> List<Text> { tab.texts(css(".shares strong, .counts small")) }
+
+test "a check is marked, and passing it raises the kept share" with scenarios, test_tabs {
+  play(() => {
+    (_, ann) = first_day()
+    go_to(2, "09:00")
+    tab = ann.open_tab("/")
+    expect figures_on(tab) == ["90%", "0%", "You know 3 of 4 items.", "3 checks due"]
+    expect asked_on(tab) == "Bananas" and tab.is_visible("Check")
+    expect tab.has_text(css(".kept-meaning"), "A code is kept once")
+    ring_up(tab, "4011")
+    expect tab.is_visible("Check passed. You've kept Bananas!")
+    expect tab.texts(css(".receipt li b"))[..2] == ["check passed", "learned"]
+    ring_up(tab, "4048")
+    expect figures_on(tab) == ["90%", "75%", "You know 3 of 4 items.", "1 check due"]
+    ring_up(tab, "4053")
+    expect figures_on(tab) == ["90%", "90%", "You know 3 of 4 items.", "No checks due"]
+    expect asked_on(tab) == "Kiwis" and tab.count(css("#check")) == 0
+    expect tab.count(css(".caught-up")) == 0
+  })
+}
+
+test "a cashier is caught up only while nothing is unknown or due" with scenarios, test_tabs {
+  play(() => {
+    (sue, ann) = first_day()
+    _ = type_codes(ann, ["4030", "4030"])
+    tab = ann.open_tab("/")
+    expect tab.texts(css(".caught-up")) == ["You're caught up. Next check: Mar 2, 2027, 5:00 AM"]
+    go_to(2, "05:00")
+    expect becomes_true(15s, () => tab.is_visible("4 checks due"))
+    expect tab.count(css(".caught-up")) == 0
+    for name in ["Bananas", "Limes", "Lemons", "Kiwis"] {
+      change_item(sue, name, it => { it.weekly_sales = 0 })
+    }
+
+    expect becomes_true(15s, () => tab.texts(css(".caught-up")) == ["You're caught up."])
+  })
+}
+
+test "a check that falls due doesn't move a phone's keypad" with scenarios, test_tabs {
+  play(() => {
+    (_, ann) = first_day()
+    _ = type_codes(ann, ["4030", "4030"])
+    tab = ann.open_tab("/")
+    tab.resize(each(320, 360), 740)
+    keypad = tab.bounding_box(css(".keypad"))
+    go_to(2, "05:00")
+    expect becomes_true(15s, () => tab.is_visible("4 checks due"))
+    expect tab.bounding_box(css(".keypad")) == keypad
   })
 }

@@ -2,8 +2,8 @@
 import ../../share/percent
 import ../../src/account
 import ../../src/drill { Drill, ReceiptLine }
-import ../../src/learning { Coverage }
 import ./item_label { ItemLabel }
+import ./kept { CheckTime, KeptMeaning }
 import ./layout { Shell }
 import ./meters { Bar, Streak }
 import ./season_note { SeasonNote }
@@ -18,8 +18,9 @@ view PracticeScreen() at "/" in Shell {
     <h1 class="sr-only">"Practice"</h1>
     if @current.prompt is some(prompt) {
       <div class="practice">
-        <CoverageMeter coverage={@current.coverage}/>
+        <CoverageMeter current={@current}/>
         <Till next={prompt}/>
+        <section><KeptMeaning/><SeasonNote/></section>
         <ToLearn current={@current}/>
         <Receipt lines={@current.receipt}/>
       </div>
@@ -37,28 +38,49 @@ view PracticeScreen() at "/" in Shell {
   </main>
 }
 
-view CoverageMeter(coverage: Coverage) {
+view CoverageMeter(current: Drill) {
+  live coverage = current.coverage
+  live retention = current.retention
+
   <section class="coverage" aria-label="Your coverage">
-    if coverage.all_sales == 0 {
+    if @coverage.all_sales == 0 {
       <p>"There are no sales counts yet."</p>
     } else {
-      <p>
-        <strong>{percent.text(coverage.known_sales, coverage.all_sales)}</strong>
-        " of produce sales you could ring up"
-      </p>
+      <div class="shares">
+        <p>
+          <strong>{percent.text(@coverage.known_sales, @coverage.all_sales)}</strong>
+          " of produce sales you could ring up"
+        </p>
+        <p>
+          <strong>{percent.text(@retention.kept_sales, @coverage.all_sales)}</strong>
+          " kept: still right at a later check"
+        </p>
+      </div>
     }
-    <Bar part={coverage.known_sales} whole={coverage.all_sales}/>
-    <small>
-      "You know {coverage.known_items} of {coverage.all_items.with_noun("item", "items")}."
-    </small>
-    <SeasonNote/>
+    <Bar part={@coverage.known_sales} whole={@coverage.all_sales}/>
+    <div class="counts">
+      <small>
+        "You know {@coverage.known_items} of {@coverage.all_items.with_noun("item", "items")}."
+      </small>
+      <small class.due={@retention.checks_due > 0}>{kept.checks_due(@retention.checks_due)}</small>
+    </div>
+    <div class="check-note">
+      if current.to_learn.is_empty() and @retention.checks_due == 0 {
+        <p class="caught-up">
+          <b class="success">"You're caught up."</b>
+          if @retention.next_check is some(at) { " Next check: " <CheckTime at={at}/> }
+        </p>
+      }
+    </div>
   </section>
 }
 
 view ToLearn(current: Drill) {
   <section class="to-learn">
     <h2>"Best sellers to learn"</h2>
-    if current.to_learn.is_empty() {
+    if current.to_learn.is_empty() and current.retention.checks_due > 0 {
+      <p>"You know every code. Pass your checks to keep them."</p>
+    } else if current.to_learn.is_empty() {
       <p>"You know every code. Keep going to review the ones that you haven't seen for longest."</p>
     } else {
       <p class="muted">"Get one right twice running, and its share is yours."</p>

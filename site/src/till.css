@@ -8,6 +8,7 @@ form { grid-template-rows: 1fr auto auto }
 form > button { justify-self: center }
 
 .till-display {
+  position: relative;
   display: grid;
   place-content: center;
   justify-items: center;
@@ -21,6 +22,7 @@ form > button { justify-self: center }
 }
 .till-display :global(.picture) { font-size: 3rem; line-height: 1.2 }
 .till-display h2 { font-size: 1.9rem; line-height: 1.15; color: inherit; overflow-wrap: anywhere }
+.check-mark { position: absolute; inset-block-start: 0.6rem; inset-inline-start: 0.6rem; padding: 0.1rem 0.6rem; border-radius: 1rem; background: #c6f68d; color: #17301c; font-size: 0.9rem; font-weight: 600 }
 .till-display .code { font-size: 2rem; letter-spacing: 0.15em; color: #c6f68d; text-align: center }
 .till-display p.code { font-size: 3.25rem; line-height: 1.2; letter-spacing: 0.08em; font-weight: 700 }
 .till-display input { width: 15rem; max-width: 100%; height: 3.25rem; border-color: #5f8a66; background: #0d1f11; caret-color: currentColor }

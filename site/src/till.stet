@@ -35,6 +35,7 @@ pub view Till(next: Prompt) {
       <CodeEntry
         key="{@prompt.number} {@prompt.item_id} {@prompt.name}"
         name={@prompt.name}
+        is_check={@prompt.is_check}
         on.begin={@held = @prompt}
         on.answer={await submit(value)}
       />
@@ -68,7 +69,7 @@ view Verdict(feedback: Feedback) {
   }
 }
 
-view CodeEntry(name: Str, on.begin, on.answer: Code?) {
+view CodeEntry(name: Str, is_check: Bool, on.begin, on.answer: Code?) {
   var typed = ""
   var problem = ""
 
@@ -89,6 +90,7 @@ view CodeEntry(name: Str, on.begin, on.answer: Code?) {
 
   <form data-never-store="" on.submit={await enter()}>
     <div class="till-display">
+      if is_check { <span class="check-mark" id="check">"Check"</span> }
       <Picture name={name}/>
       <h2 id="prompt">{name}</h2>
       // The keypad below takes the place of a phone's own, which would cover the item.
@@ -96,7 +98,7 @@ view CodeEntry(name: Str, on.begin, on.answer: Code?) {
         id="code"
         class="code"
         aria-label="Code"
-        aria-describedby="prompt"
+        aria-describedby={if is_check { "check prompt" } else { "prompt" }}
         inputmode="none"
         autocomplete="off"
         maxlength={max_code_size}
