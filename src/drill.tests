@@ -325,3 +325,48 @@ test "a check that falls due doesn't move a phone's keypad" with scenarios, test
     expect tab.bounding_box(css(".keypad")) == keypad
   })
 }
+
+test "a check that falls due comes after the prompt that's on the till" with scenarios, test_tabs {
+  play(() => {
+    (_, ann) = first_day()
+    go_to(2, "04:59")
+    tab = ann.open_tab("/")
+    if each(true, false) { tab.type("Code", "40") }
+    go_to(2, "05:01")
+    expect becomes_true(15s, () => tab.is_visible("3 checks due"))
+    expect asked_on(tab) == "Kiwis" and tab.count(css("#check")) == 0
+    ring_up(tab, "4030")
+    expect tab.is_visible("Kiwis: right.")
+    expect asked_on(tab) == "Bananas" and tab.is_visible("Check")
+  })
+}
+
+test "a prompt that a check waits behind still follows the list, and other tabs"
+    with scenarios, test_tabs {
+  play(() => {
+    (sue, ann) = first_day()
+    tab = ann.open_tab("/")
+    go_to(2, "09:00")
+    expect becomes_true(15s, () => tab.is_visible("3 checks due")) and asked_on(tab) == "Kiwis"
+    if each(true, false) {
+      change_item(sue, "Kiwis", it => { it.name = "Gold kiwis" })
+      expect becomes_true(15s, () => asked_on(tab) == "Bananas")
+    } else {
+      _ = type_codes(ann, ["4011"])
+      expect becomes_true(15s, () => asked_on(tab) == "Limes")
+    }
+  })
+}
+
+test "a check that falls due during a correction is asked next" with scenarios, test_tabs {
+  play(() => {
+    (_, ann) = first_day()
+    tab = ann.open_tab("/")
+    ring_up(tab, "1")
+    go_to(2, "09:00")
+    expect becomes_true(15s, () => tab.is_visible("3 checks due"))
+    wait(2s)
+    tab.click("Next item")
+    expect asked_on(tab) == "Bananas"
+  })
+}

@@ -19,7 +19,7 @@ view PracticeScreen() at "/" in Shell {
     if @current.prompt is some(prompt) {
       <div class="practice">
         <CoverageMeter current={@current}/>
-        <Till next={prompt}/>
+        <Till next={prompt} list_stamp={@current.list_stamp}/>
         <section><KeptMeaning/><SeasonNote/></section>
         <ToLearn current={@current}/>
         <Receipt lines={@current.receipt}/>

@@ -9,18 +9,42 @@ type Reply = answered(Feedback) | not_counted(reason: Text)
 
 fn is_miss(feedback: Feedback) -> Bool { feedback.outcome is not (:right | :learned | :remembered) }
 
-pub view Till(next: Prompt) {
+// A prompt on the till, and the list that it came from.
+data Shown { prompt: Prompt, list_stamp: u32 }
+
+// With the same answers and the same list, only a check that falls due can put another item first.
+// The cashier may have read the prompt and be looking at the keys, so that check waits its turn.
+fn to_show(shown: Shown?, latest: Shown) -> Shown {
+  if shown is some(it)
+      and it.list_stamp == latest.list_stamp
+      and it.prompt.number == latest.prompt.number
+      and it.prompt.item_id != latest.prompt.item_id {
+    return it
+  }
+
+  latest
+}
+
+pub view Till(next: Prompt, list_stamp: u32) {
   // Once someone starts typing, their prompt stays, even if new counts put another item first.
   // Otherwise they could be marked on a name that they never read.
   var held: Prompt? = none
   var reply: Reply? = none
-  live prompt = @held else next
+  var last_shown: Shown? = none
+  live shown = to_show(@last_shown, Shown { prompt: next, list_stamp })
+  live prompt = @held else @shown.prompt
+
+  task remember_what_is_shown {
+    restart on @shown, @last_shown
+
+    @last_shown = @shown
+  }
 
   fn submit(typed: Code?) {
     @held = @prompt
     feedback = await Server.drill.answer(@prompt, typed) catch refusal {
       if refusal.code != "not_due" { fail refusal }
-      (@held, @reply) = (none, :not_counted(refusal.message))
+      (@held, @last_shown, @reply) = (none, none, :not_counted(refusal.message))
       return
     }
 
@@ -30,7 +54,7 @@ pub view Till(next: Prompt) {
   <section class="till card" aria-label="Till">
     <div class="till-note" role="status"><Note reply={@reply}/></div>
     if @reply is some(:answered(feedback)) and is_miss(feedback) {
-      <Correction feedback={feedback} on.next={@reply = none}/>
+      <Correction feedback={feedback} on.next={(@last_shown, @reply) = (none, none)}/>
     } else {
       <CodeEntry
         key="{@prompt.number} {@prompt.item_id} {@prompt.name}"
