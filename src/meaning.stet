@@ -2,8 +2,8 @@
 // written to be obvious and not to be fast. Keep it apart from the code that it judges.
 import server/private_rows
 import ../share/item { Code, Listed }
-import ./checks { Stage, Wait }
-import ./learning { Card, Coverage, Outcome }
+import ./checks { Wait }
+import ./learning { Card, Coverage, Outcome, Retention }
 import ./state { Answer, State }
 
 // Every item, in order of id.
@@ -125,6 +125,37 @@ pub spec fn check_at(db: State, cashier: Str, item: Listed) -> Moment? {
 
 pub spec fn is_due(db: State, cashier: Str, item: Listed, now: Moment) -> Bool {
   check_at(db, cashier, item) is some(at) and at <= now
+}
+
+pub spec fn keeps(db: State, cashier: Str, item: Listed, now: Moment) -> Bool {
+  knows(db, cashier, item)
+    and wait_of(db, cashier, item) is some(wait)
+    and wait.stage is not :learned
+    and now < wait.ends + 24h * 7
+}
+
+pub spec fn kept_sales(db: State, cashier: Str, now: Moment) -> Int {
+  todays_list(db).filter(item => keeps(db, cashier, item, now)).sum(item => item.weekly_sales)
+}
+
+pub spec fn checks_due(db: State, cashier: Str, now: Moment) -> Int {
+  todays_list(db).count(item => is_due(db, cashier, item, now))
+}
+
+// `next` is the first time after now at which a check falls due, or none if there isn't one.
+pub spec fn is_next_check(db: State, cashier: Str, now: Moment, next: Moment?) -> Bool {
+  (if next is some(first) {
+    first > now and any item in todays_list(db) { check_at(db, cashier, item) == next }
+  })
+    and every item in todays_list(db) {
+      if check_at(db, cashier, item) is some(at) and at > now { next is some(first) and first <= at }
+    }
+}
+
+pub spec fn is_retention_of(db: State, cashier: Str, now: Moment, shown: Retention) -> Bool {
+  shown.kept_sales == kept_sales(db, cashier, now)
+    and shown.checks_due == checks_due(db, cashier, now)
+    and is_next_check(db, cashier, now, shown.next_check)
 }
 
 // ## The next item

@@ -36,27 +36,33 @@ pub fn practice_hides(edit db: State, user: User, now: Now, secret: Secret) -> P
   proof_only(identical(before, after))
 }
 
-pub fn progress_hides(edit db: State, user: User, secret: Secret) -> ProofOnly<Bool> fails nothing {
+pub fn progress_hides(edit db: State, user: User, now: Now, secret: Secret) -> ProofOnly<Bool>
+    fails nothing {
   claim result
 
   if secret.key.0 == user.id { return proof_only(true) }
-  before = sent(() => progress.mine(user, db))
+  before = sent(() => progress.mine(user, db, now))
   secret.put_in(edit db)
   proof same_results(old db, db, private_rows.read_as(user.id))
-  after = sent(() => progress.mine(user, db))
+  after = sent(() => progress.mine(user, db, now))
   proof_only(identical(before, after))
 }
 
 // Only this one depends on the caller's role, since a supervisor may ask for anyone's results.
-pub fn asking_by_id_hides(edit db: State, user: User, id: Text, secret: Secret) -> ProofOnly<Bool>
-    fails nothing {
+pub fn asking_by_id_hides(
+  edit db: State,
+  user: User,
+  now: Now,
+  id: Text,
+  secret: Secret,
+) -> ProofOnly<Bool> fails nothing {
   claim result
 
   if secret.key.0 == user.id or user.role != Role.cashier.rank() { return proof_only(true) }
-  before = sent(() => progress.of_cashier(user, db, id))
+  before = sent(() => progress.of_cashier(user, db, now, id))
   secret.put_in(edit db)
   proof same_results(old db, db, private_rows.read_as(user.id))
-  after = sent(() => progress.of_cashier(user, db, id))
+  after = sent(() => progress.of_cashier(user, db, now, id))
   proof_only(identical(before, after))
 }
 

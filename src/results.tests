@@ -200,6 +200,10 @@ fn Day.check_progress(self, who: Int) {
   expect shown.name == cashier_names[who] and shown.answered == @model.histories[who].size
   expect shown.coverage == @model.coverage(who)
   expect shown.items.map(it => (it.name, it.code, it.weekly_sales)) == @listing()
+  expect @in_hours(shown.retention) == @model.retention(who)
+  expect shown.items.map(it => (it.is_kept, @hour_of(it.check_at), it.is_due))
+    == @model.by_sales()
+      .map(it => (@model.keeps(who, it), @model.check_hour(who, it), @model.is_due(who, it)))
   expect shown.items.map(it => (it.standing, it.rung_up_as))
     == @model.by_sales().map(it => (@model.standing(who, it), @model.rung_up_as(who, it)))
 }

@@ -1,7 +1,7 @@
 // The supervisor's view of all the cashiers' results.
 import fields
 import unicode
-import server/backend { Staff, User }
+import server/backend { Now, Staff, User }
 import server/saved_state
 import ../share/item { Listed }
 import ./access
@@ -35,7 +35,7 @@ pub data TeamItem {
 // The cashier with the most coverage comes first, and so does the item with the most sales.
 pub data Team { cashiers: List<Cashier>, items: List<TeamItem> }
 
-export query overview(staff: Staff) -> Team {
+export query overview(staff: Staff, now: Now) -> Team {
   claim if succeeds {
     any saved_state.Database<State>.state(_) returned db {
       any working_cashiers() returned ids { is_team_of(db, ids, result) }
@@ -43,7 +43,7 @@ export query overview(staff: Staff) -> Team {
   }
 
   db = database.state()
-  team_of(db, User.of_staff(staff), working_cashiers())
+  team_of(db, User.of_staff(staff), working_cashiers(), now)
 }
 
 // Each of these cashiers is listed with their own coverage, and each item with how many know it.
@@ -72,7 +72,7 @@ spec fn is_line_for(db: State, ids: [Text], item: Listed, line: TeamItem) -> Boo
     and line.known_by == ids.count(id => meaning.knows(db, id, item))
 }
 
-fn team_of(db: State, viewer: User, ids: [Text]) -> Team {
+fn team_of(db: State, viewer: User, ids: [Text], now: Moment) -> Team {
   claim if viewer.role >= Role.supervisor.rank() and ids.all(id => db.names.has(id)) { succeeds }
   claim if succeeds { is_team_of(db, ids, result) }
 
@@ -81,9 +81,9 @@ fn team_of(db: State, viewer: User, ids: [Text]) -> Team {
   for done, id in ids {
     invariant cashiers.map(it => it.id) == ids[..done] and reports.size == done
     invariant every cashier in cashiers { has_true_figures(db, cashier) }
-    invariant every i, report in reports { progress.is_report_of(db, ids[i], listed, report) }
+    invariant every i, report in reports { progress.is_report_of(db, ids[i], listed, now, report) }
 
-    report = progress.report(db, access.results_of(viewer, id))
+    report = progress.report(db, access.results_of(viewer, id), now)
     cashiers.push(summary(id, report))
     reports.push(report)
   }

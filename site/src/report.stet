@@ -5,6 +5,7 @@ import ../../share/percent
 import ../../src/learning { Standing }
 import ../../src/progress { ItemProgress, Report }
 import ./item_label { ItemLabel, Picture }
+import ./kept { CheckTime, KeptMeaning }
 import ./meters
 
 table label(standing: Standing) -> Str {
@@ -19,6 +20,7 @@ pub view ReportBody(report: Report) {
     <p class="empty">"There's no produce on the list yet."</p>
   } else {
     <Figures report={report}/>
+    <KeptMeaning/>
     if report.coverage.all_sales > 0 { <SalesStrip report={report}/> }
     <section>
       <h2>"Every item"</h2>
@@ -29,6 +31,7 @@ pub view ReportBody(report: Report) {
 
 view Figures(report: Report) {
   live coverage = report.coverage
+  live retention = report.retention
   live unknown = report.items.filter(item => item.standing != :known)
   live next = @unknown[..min(3, @unknown.size)].map(item => item.weekly_sales)
 
@@ -39,6 +42,21 @@ view Figures(report: Report) {
       <dd>
         "{@coverage.known_sales.with_commas()} of {@coverage.all_sales.with_commas()} sales a week"
       </dd>
+    </div>
+    <div>
+      <dt>"Kept share"</dt>
+      <dd>{percent.text(@retention.kept_sales, @coverage.all_sales)}</dd>
+      <dd>
+        "{@retention.kept_sales.with_commas()} of {@coverage.all_sales.with_commas()} sales a week"
+      </dd>
+    </div>
+    <div>
+      <dt>"Checks due"</dt>
+      <dd>{@retention.checks_due.with_commas()}</dd>
+      if @retention.checks_due == 0 {
+        if @unknown.is_empty() { <dd>"Caught up"</dd> }
+        if @retention.next_check is some(at) { <dd>"Next check: " <CheckTime at={at}/></dd> }
+      }
     </div>
     <div><dt>"Items known"</dt><dd>"{@coverage.known_items} of {@coverage.all_items}"</dd></div>
     if @next.sum() > 0 {
@@ -95,6 +113,8 @@ view ItemTable(items: List<ItemProgress>, all_sales: Int) {
     data_table.column("name", "Item"),
     data_table.column("code", "Code", cell_class: "code"),
     data_table.column("standing", "Standing", options: @standings, searchable: false),
+    data_table.column("is_kept", "Kept", searchable: false),
+    data_table.column("check_at", "Check due", searchable: false),
     data_table.column("rung_up_as", "Lately rung up as", searchable: false),
     data_table.column("weekly_sales", "Share of sales", searchable: false),
   ]
@@ -105,6 +125,17 @@ view ItemTable(items: List<ItemProgress>, all_sales: Int) {
       match field {
         "name" => <ItemLabel name={row.name}/>
         "standing" => <StandingLabel standing={row.standing}/>
+        "is_kept" => if row.standing is :known {
+          if row.is_kept { "Yes" } else { "No" }
+        }
+        "check_at" => {
+          if row.check_at is some(at) {
+            <span>
+              <CheckTime at={at}/>
+              if row.is_due { " " <span class="badge warning">"Due"</span> }
+            </span>
+          }
+        }
         "weekly_sales" => "{percent.text(row.weekly_sales, all_sales)}"
         else => "{@table.cell_text(row, field)}"
       }
