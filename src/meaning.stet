@@ -148,7 +148,9 @@ pub spec fn is_next_check(db: State, cashier: Str, now: Moment, next: Moment?) -
     first > now and any item in todays_list(db) { check_at(db, cashier, item) == next }
   })
     and every item in todays_list(db) {
-      if check_at(db, cashier, item) is some(at) and at > now { next is some(first) and first <= at }
+      if check_at(db, cashier, item) is some(at) and at > now {
+        next is some(first) and first <= at
+      }
     }
 }
 

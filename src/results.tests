@@ -216,9 +216,17 @@ fn Day.check_team(self) {
       (cashier_names[who], covered.known_sales, covered.known_items, @model.histories[who].size)
     })
 
+  for who, name in cashier_names {
+    (kept_sales, checks_due, _) = @model.retention(who)
+    expect shown.cashiers.any(
+      it => (it.name, it.kept_sales, it.checks_due) == (name, kept_sales, checks_due)
+    )
+  }
+
   expect shown.items.map(it => (it.name, it.code, it.weekly_sales)) == @listing()
   for position, it in @model.by_sales() {
     expect shown.items[position].known_by == [0, 1].count(who => @model.knows(who, it))
+    expect shown.items[position].kept_by == [0, 1].count(who => @model.keeps(who, it))
 
     // NOTES.md doesn't say which is shown if two cashiers make different mistakes.
     mix_ups = [0, 1].filter_map(who => @model.rung_up_as(who, it))

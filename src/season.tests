@@ -2,8 +2,9 @@ import random { Rng }
 import tasks
 import test_tabs { BrowserTab, css }
 import server/scenarios { TestClient, becomes_true, kill, start, wait }
-import ./account { signed_in }
-import ./drill { prompt_of }
+import ./account { joined, signed_in }
+import ./checks { first_day, go_to }
+import ./drill { prompt_of, type_codes }
 import ./main { play }
 import ./produce { change_item, column, item_named, open_store }
 import ./team { hire_team }
@@ -25,7 +26,9 @@ test "new counts change everyone's coverage and practice order" with scenarios, 
     office.type("Garlic sold a week", "1350")
 
     // Of 2,000 sales, Ann will know 200 and Bo 650.
-    expect office.is_visible("2 counts changed. Average coverage goes from 48.3% to 14.1%.")
+    expect office.is_visible(
+      "2 counts changed. Average coverage goes from 48.3% to 14.1%. Average kept share goes from 0% to 0%."
+    )
     expect column(office, 4) == ["10%", "15%", "7.5%", "67.5%"]
     expect office.texts(css(".place")) == ["3", "2", "4", "1"]
     expect office.texts(css("td .badge")) == ["down 2", "down 1", "up 3"]
@@ -42,6 +45,23 @@ test "new counts change everyone's coverage and practice order" with scenarios, 
     start([])
     expect sue.send(Server.team.overview()).cashiers.map(it => it.known_sales) == [650, 200, 0]
     expect prompt_of(ann).number == 5
+  })
+}
+
+test "a season's preview has the average kept share that its save gives" with scenarios, test_tabs {
+  play(() => {
+    ((sue, ann), _) = (first_day(), joined("bo"))
+    go_to(2, "09:00")
+    _ = type_codes(ann, ["4011", "4048"])
+    tab = sue.open_tab("/produce/season")
+    expect tab.has_text(css(".kept-meaning"), "A code is kept once")
+    tab.type("Bananas sold a week", "0")
+    tab.type("Kiwis sold a week", "600")
+    expect tab.has_text(css("footer"), "Average coverage goes from 45% to 20%.")
+    expect tab.has_text(css("footer"), "Average kept share goes from 37.5% to 12.5%.")
+    tab.click("Save counts")
+    tab.click("Team")
+    expect tab.texts(css(".stats dd"))[..2] == ["20%", "12.5%"]
   })
 }
 

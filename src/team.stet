@@ -15,6 +15,8 @@ pub data Cashier {
   key id: Text,
   name: Text,
   known_sales: Int,
+  kept_sales: Int,
+  checks_due: Int,
   known_items: Int,
   answered: Int,
   last_practiced: Moment?,
@@ -29,6 +31,7 @@ pub data TeamItem {
   code: Text,
   weekly_sales: Int,
   known_by: Int,
+  kept_by: Int,
   rung_up_as: Text?,
 }
 
@@ -38,7 +41,7 @@ pub data Team { cashiers: List<Cashier>, items: List<TeamItem> }
 export query overview(staff: Staff, now: Now) -> Team {
   claim if succeeds {
     any saved_state.Database<State>.state(_) returned db {
-      any working_cashiers() returned ids { is_team_of(db, ids, result) }
+      any working_cashiers() returned ids { is_team_of(db, ids, now, result) }
     }
   }
 
@@ -46,41 +49,45 @@ export query overview(staff: Staff, now: Now) -> Team {
   team_of(db, User.of_staff(staff), working_cashiers(), now)
 }
 
-// Each of these cashiers is listed with their own coverage, and each item with how many know it.
-spec fn is_team_of(db: State, ids: [Text], shown: Team) -> Bool {
+// Each of these cashiers is listed with their own figures, and each item with how many know it, and
+// how many have kept it.
+spec fn is_team_of(db: State, ids: [Text], now: Moment, shown: Team) -> Bool {
   is_permutation(shown.cashiers.map(it => it.id), ids)
-    and (every cashier in shown.cashiers { has_true_figures(db, cashier) })
+    and (every cashier in shown.cashiers { has_true_figures(db, now, cashier) })
     and shown.items.size == db.items.size()
     and shown.items.sum(it => it.weekly_sales) == meaning.todays_list(db).sum(it => it.weekly_sales)
     and every item in meaning.todays_list(db) {
-      any line in shown.items { is_line_for(db, ids, item, line) }
+      any line in shown.items { is_line_for(db, ids, now, item, line) }
     }
 }
 
-spec fn has_true_figures(db: State, cashier: Cashier) -> Bool {
+spec fn has_true_figures(db: State, now: Moment, cashier: Cashier) -> Bool {
   db.names.row(cashier.id) == some(cashier.name)
     and cashier.known_sales == meaning.known_sales(db, cashier.id)
+    and cashier.kept_sales == meaning.kept_sales(db, cashier.id, now)
+    and cashier.checks_due == meaning.checks_due(db, cashier.id, now)
     and cashier.known_items == meaning.known_items(db, cashier.id)
     and cashier.answered == meaning.answer_count(db, cashier.id)
 }
 
-spec fn is_line_for(db: State, ids: [Text], item: Listed, line: TeamItem) -> Bool {
+spec fn is_line_for(db: State, ids: [Text], now: Moment, item: Listed, line: TeamItem) -> Bool {
   line.id == item.id
     and line.name == item.name
     and line.code == item.code
     and line.weekly_sales == item.weekly_sales
     and line.known_by == ids.count(id => meaning.knows(db, id, item))
+    and line.kept_by == ids.count(id => meaning.keeps(db, id, item, now))
 }
 
 fn team_of(db: State, viewer: User, ids: [Text], now: Moment) -> Team {
   claim if viewer.role >= Role.supervisor.rank() and ids.all(id => db.names.has(id)) { succeeds }
-  claim if succeeds { is_team_of(db, ids, result) }
+  claim if succeeds { is_team_of(db, ids, now, result) }
 
   listed = produce.by_sales(db)
   var cashiers = List<Cashier>(), reports = List<Report>()
   for done, id in ids {
     invariant cashiers.map(it => it.id) == ids[..done] and reports.size == done
-    invariant every cashier in cashiers { has_true_figures(db, cashier) }
+    invariant every cashier in cashiers { has_true_figures(db, now, cashier) }
     invariant every i, report in reports { progress.is_report_of(db, ids[i], listed, now, report) }
 
     report = progress.report(db, access.results_of(viewer, id), now)
@@ -96,7 +103,7 @@ fn team_of(db: State, viewer: User, ids: [Text], now: Moment) -> Team {
   var items = List<TeamItem>()
   for position, item in listed {
     invariant items.size == position
-    invariant every i, line in items { is_line_for(db, ids, listed[i], line) }
+    invariant every i, line in items { is_line_for(db, ids, now, listed[i], line) }
     invariant items.sum(it => it.weekly_sales) == listed[..position].sum(it => it.weekly_sales)
 
     prove every i, report in reports {
@@ -109,6 +116,7 @@ fn team_of(db: State, viewer: User, ids: [Text], now: Moment) -> Team {
       code: item.code,
       weekly_sales: item.weekly_sales,
       known_by: reports.count(it => it.items[position].standing is :known),
+      kept_by: reports.count(it => it.items[position].is_kept),
       rung_up_as: commonest(reports.filter_map(it => copy it.items[position].rung_up_as)),
     })
   }
@@ -129,6 +137,8 @@ fn summary(id: Str, report: Report) -> Cashier {
     id,
     name: report.name,
     known_sales: report.coverage.known_sales,
+    kept_sales: report.retention.kept_sales,
+    checks_due: report.retention.checks_due,
     known_items: report.coverage.known_items,
     answered: report.answered,
     last_practiced: report.last_practiced,

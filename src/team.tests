@@ -2,6 +2,7 @@ import test_tabs { css }
 import server/scenarios { TestClient, becomes_true }
 import ../share/item { WeeklySales }
 import ./account { joined }
+import ./checks { first_day, go_to, top_three }
 import ./drill { top_three_twice, type_codes }
 import ./main { play }
 import ./people { invited }
@@ -21,12 +22,12 @@ test "a supervisor sees each cashier's coverage, and what's worth teaching"
   play(() => {
     (sue, _) = (open_store(), hire_team())
     tab = sue.open_tab("/team")
-    expect tab.texts(css(".stats dd")) == ["48.3%", "1 of 3", "1"]
+    expect tab.texts(css(".stats dd")) == ["48.3%", "0%", "1 of 3", "1"]
     expect column(tab, 1) == ["bo", "ann", "cy"]
     expect column(tab, 2) == ["95%", "50%", "0%"]
-    expect column(tab, 3) == ["3 of 4", "1 of 4", "0 of 4"]
-    expect column(tab, 4) == ["6", "4", "0"]
-    expect column(tab, 5)[2] == "Never"
+    expect column(tab, 5) == ["3 of 4", "1 of 4", "0 of 4"]
+    expect column(tab, 6) == ["6", "4", "0"]
+    expect column(tab, 7)[2] == "Never"
     expect tab.attribute(css("tr:first-child .bar > span"), "style")?.contains(" 95%") == true
 
     // Two cashiers would miss 300 avocados each, which is more than one would miss of bananas.
@@ -38,6 +39,32 @@ test "a supervisor sees each cashier's coverage, and what's worth teaching"
 
     tab.click("ann")
     expect tab.is_visible("500 of 1,000 sales a week")
+  })
+}
+
+test "a supervisor sees each cashier's kept share and checks due, and sorts by them"
+    with scenarios, test_tabs {
+  play(() => {
+    ((sue, ann), bo) = (first_day(), joined("bo"))
+    go_to(2, "09:00")
+    _ = type_codes(ann, top_three)
+    tab = sue.open_tab("/team")
+    expect tab.texts(css(".stats dd"))[..2] == ["45%", "45%"]
+    expect tab.has_text(css(".kept-meaning"), "A code is kept once")
+
+    // Bo learns everything, and then passes one check. Cy doesn't start.
+    _ = joined("cy")
+    _ = type_codes(bo, top_three + top_three + ["4030", "4030"])
+    go_to(3, "09:00")
+    _ = type_codes(bo, ["4011"])
+    tab.reload()
+    expect tab.texts(css(".stats dd"))[..2] == ["63.3%", "46.6%"]
+    expect column(tab, 1) == ["bo", "ann", "cy"]
+    expect column(tab, 3) == ["50%", "90%", "0%"] and column(tab, 4) == ["3", "0", "0"]
+    tab.click("Kept share")
+    expect column(tab, 1) == ["cy", "bo", "ann"]
+    tab.click("Checks due")
+    expect column(tab, 1) == ["ann", "cy", "bo"]
   })
 }
 
@@ -66,7 +93,7 @@ test "exactly 90% counts as 90% or more, and just under doesn't" with scenarios,
     // Bo knows 900 sales, and garlic is the rest.
     (garlic_sales, ready) = each((100, "1 of 3"), (101, "0 of 3"))
     change_item(sue, "Garlic", it => { it.weekly_sales = WeeklySales(garlic_sales) })
-    expect sue.open_tab("/team").texts(css(".stats dd"))[1] == ready
+    expect sue.open_tab("/team").texts(css(".stats dd"))[2] == ready
   })
 }
 

@@ -1,6 +1,6 @@
 form { max-width: none }
 .season-name, .search { max-width: 20rem }
-.count { width: 7rem; text-align: end; scroll-margin-block: 10rem }
+.count { width: 7rem; text-align: end; scroll-margin-block: 13rem }
 .place { display: inline-block; min-width: 2rem }
 
 footer {

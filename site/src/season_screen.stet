@@ -8,8 +8,9 @@ import ../../share/item { Listed, WeeklySales }
 import ../../share/percent
 import ../../src/produce
 import ../../src/season { Count, Counts }
-import ../../src/team { Team }
+import ../../src/team { Team, TeamItem }
 import ./item_label { ItemLabel }
+import ./kept { KeptMeaning }
 import ./layout { Field, SupervisorShell }
 
 view SeasonScreen() at "/produce/season" in SupervisorShell {
@@ -36,10 +37,11 @@ view SeasonScreen() at "/produce/season" in SupervisorShell {
       <hgroup>
         <h1>"New season"</h1>
         <p>
-          "Everyone keeps what they know. Their coverage and practice order follow the new counts."
+          "Nobody loses an answer. Coverage, kept shares and practice order follow the new counts."
         </p>
       </hgroup>
     </header>
+    <KeptMeaning/>
     <form
       edits={edit @draft}
       key={1}
@@ -202,13 +204,25 @@ view Effect(items: List<Listed>, planned: List<Listed>, overview: Team) {
   <p role="status">
     <b>"{@changed.with_noun("count", "counts")} changed."</b>
     if @changed > 0 and not overview.cashiers.is_empty() {
-      " Average coverage goes from {average(items, overview)} to {average(planned, overview)}."
+      " Average coverage goes {shift(items, planned, overview, it => it.known_by)}."
+      " Average kept share goes {shift(items, planned, overview, it => it.kept_by)}."
     }
   </p>
 }
 
-fn average(items: List<Listed>, overview: Team) -> Text {
-  known_by = Map.of(overview.items, it => (it.id, it.known_by))
-  known_sales = items.sum(it => it.weekly_sales * (known_by.get(it.id) else 0))
-  percent.text(known_sales, items.sum(it => it.weekly_sales) * overview.cashiers.size)
+// `cashiers_with` says how many of the team an item counts for.
+fn shift(
+  items: List<Listed>,
+  planned: List<Listed>,
+  overview: Team,
+  cashiers_with: fn(TeamItem) -> Int,
+) -> Text {
+  (counts, team_size) =
+    (Map.of(overview.items, it => (it.id, cashiers_with(it))), overview.cashiers.size)
+  "from {average(items, counts, team_size)} to {average(planned, counts, team_size)}"
+}
+
+fn average(items: List<Listed>, cashiers_with: Map<Text, Int>, team_size: Int) -> Text {
+  sales = items.sum(it => it.weekly_sales * (cashiers_with.get(it.id) else 0))
+  percent.text(sales, items.sum(it => it.weekly_sales) * team_size)
 }

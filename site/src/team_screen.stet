@@ -4,6 +4,7 @@ import widgets/relative_time { RelativeTime }
 import ../../share/percent
 import ../../src/team { Team, TeamItem }
 import ./item_label { ItemLabel }
+import ./kept { KeptMeaning }
 import ./layout { SupervisorShell }
 import ./meters { Bar }
 
@@ -26,6 +27,7 @@ view TeamScreen() at "/team" in SupervisorShell {
       </div>
     } else {
       <TeamFigures overview={@overview}/>
+      <KeptMeaning/>
       <section><h2>"Cashiers"</h2><CashierTable overview={@overview}/></section>
       <WorthTeaching overview={@overview}/>
     }
@@ -44,7 +46,11 @@ view TeamFigures(overview: Team) {
       <dt>"Average coverage"</dt>
       <dd>{percent.text(@cashiers.sum(it => it.known_sales), @sales * @cashiers.size)}</dd>
     </div>
-    <div><dt>"At 90% or more"</dt><dd>"{@ready} of {@cashiers.size}"</dd></div>
+    <div>
+      <dt>"Average kept share"</dt>
+      <dd>{percent.text(@cashiers.sum(it => it.kept_sales), @sales * @cashiers.size)}</dd>
+    </div>
+    <div><dt>"Coverage of 90%+"</dt><dd>"{@ready} of {@cashiers.size}"</dd></div>
     <div><dt>"Yet to start"</dt><dd>"{@cashiers.count(it => it.answered == 0)}"</dd></div>
   </dl>
 }
@@ -54,6 +60,8 @@ view CashierTable(overview: Team) {
   live columns = [
     data_table.column("name", "Cashier"),
     data_table.column("known_sales", "Coverage", width: 340),
+    data_table.column("kept_sales", "Kept share"),
+    data_table.column("checks_due", "Checks due"),
     data_table.column("known_items", "Items known"),
     data_table.column("answered", "Answers"),
     data_table.column("last_practiced", "Last practiced"),
@@ -70,6 +78,7 @@ view CashierTable(overview: Team) {
             <b>{percent.text(row.known_sales, @sales)}</b>
           </span>
         }
+        "kept_sales" => "{percent.text(row.kept_sales, @sales)}"
         "known_items" => "{row.known_items} of {overview.items.size}"
         "last_practiced" => {
           if row.last_practiced is some(at) {
