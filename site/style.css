@@ -45,3 +45,6 @@ fieldset[name=code] { display: contents }
 td.code::before { font-family: var(--font-sans) }
 .row-buttons { display: inline-flex; gap: 0.25rem; vertical-align: middle }
 .row-buttons > button { margin-inline: 0 }
+
+/* Save counts stays at the foot of the window, which is where a toast would go. */
+.toasts.at-top { --toasts-inset: 4rem 1rem auto auto }

@@ -102,6 +102,19 @@ fn open_big_store() -> TestClient {
   admin
 }
 
+test "the message from an earlier save doesn't hide Save counts" with scenarios, test_tabs {
+  play(() => {
+    tab = signed_in("admin").open_tab("/produce/import?common=true")
+    (width, height) = each((1_280, 800), (740, 360), (360, 740))
+    tab.resize(width, height)
+    tab.click("Save list")
+    tab.click("New season")
+    message = tab.bounding_box(css("[data-kind=success]"))
+    expect message.y >= 0.0
+      and message.y + message.height < tab.bounding_box(css("form > footer")).y
+  })
+}
+
 test "counts on every page of the table are still there after a reload" with scenarios, test_tabs {
   play(() => {
     admin = open_big_store()

@@ -18,7 +18,7 @@ pub view Layout(children: view()) {
   <div class.signed-out={Server.session_ended}>
     children()
     <dialog.ConfirmDialog/>
-    <toasts.ToastList/>
+    <toasts.ToastList class.at-top={router.segments() == ["produce", "season"]}/>
     <tooltips.Tooltips/>
   </div>
 
