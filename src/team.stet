@@ -1,7 +1,7 @@
 // The supervisor's view of all the cashiers' results.
 import fields
 import unicode
-import server/backend { Now, Staff, User }
+import server/backend { Now, Request, Staff, User }
 import server/saved_state
 import ../share/item { Listed }
 import ./access
@@ -38,15 +38,16 @@ pub data TeamItem {
 // The cashier with the most coverage comes first, and so does the item with the most sales.
 pub data Team { cashiers: List<Cashier>, items: List<TeamItem> }
 
-export query overview(staff: Staff, now: Now) -> Team {
+export query overview(request: Request, staff: Staff, now: Now) -> Team {
   claim if succeeds {
     any saved_state.Database<State>.state(_) returned db {
       any working_cashiers() returned ids { is_team_of(db, ids, now, result) }
     }
   }
 
-  db = database.state()
-  team_of(db, User.of_staff(staff), working_cashiers(), now)
+  // This goes through everyone's answers, and `read` lets the tills be served meanwhile.
+  (viewer, ids) = (User.of_staff(staff), working_cashiers())
+  database.read(request, db => team_of(db, viewer, ids, now))
 }
 
 // Each of these cashiers is listed with their own figures, and each item with how many know it, and

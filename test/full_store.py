@@ -92,12 +92,17 @@ def check_full_store():
     assert [it["known_sales"] for it in team["cashiers"]] == [best_sellers] * CASHIERS
 
 
-settings = {"ADMIN_EMAIL": "admin@example.com", "ADMIN_PASSWORD": "a-password", "SMTP": "log"}
-with open("server.log", "w") as output:
-    server = subprocess.Popen([os.environ["PROGRAM"]], env=os.environ | settings, stdout=output, stderr=output)
-try:
-    wait_for_log(r"ready \d+")
-    check_full_store()
-finally:
-    server.terminate()
-    server.wait()
+def with_server(check):
+    settings = {"ADMIN_EMAIL": "admin@example.com", "ADMIN_PASSWORD": "a-password", "SMTP": "log"}
+    with open("server.log", "w") as output:
+        server = subprocess.Popen([os.environ["PROGRAM"]], env=os.environ | settings, stdout=output, stderr=output)
+    try:
+        wait_for_log(r"ready \d+")
+        check()
+    finally:
+        server.terminate()
+        server.wait()
+
+
+if __name__ == "__main__":
+    with_server(check_full_store)
