@@ -55,12 +55,18 @@ spec fn is_for(prompt: Prompt, shown: Drill) -> Bool {
 export query current(user: User, db: State, now: Now) -> Drill {
   claim succeeds and meaning.is_coverage_of(db, user.id, result.coverage)
   claim succeeds and (result.prompt is none) == (db.items.size() == 0)
-  claim if succeeds and result.prompt is some(prompt) { is_next(db, user.id, prompt, now) }
+  claim succeeds and meaning.is_retention_of(db, user.id, now, result.retention)
+  claim if succeeds and result.prompt is some(prompt) {
+    is_next(db, user.id, prompt, now)
+      and meaning.listed_as(db, prompt.item_id) is some(item)
+      and prompt.is_check == meaning.is_due(db, user.id, item, now)
+  }
 
   reader = access.results_of(user, user.id)
   cards = results.cards(db, reader)
   answered = results.answered(db, reader)
   proof chooses_what_is_next(db, user.id, cards, answered, now)
+  proof results.retains_the_list(db, user.id, cards, now)
   var unknown = cards.filter(card => not card.is_known())
   unknown.truncate(lines_shown)
   Drill {
@@ -120,6 +126,8 @@ export mutation answer(edit db: State, edit tx: Tx, prompt: Prompt, typed: Code?
       and (saved.item_id, saved.name, saved.code) == (item.id, item.name, item.code)
       and saved.typed == typed
       and meaning.is_outcome_of(old db, item, typed, saved.outcome)
+      and saved.at == now
+      and (saved.outcome is :remembered) == meaning.passes_check(old db, cashier, item, typed, now)
   }
 
   // The cashier is told about the answer that counts.
@@ -140,6 +148,8 @@ export mutation answer(edit db: State, edit tx: Tx, prompt: Prompt, typed: Code?
   cards = results.cards(db, reader)
   answered = results.answered(db, reader)
   proof chooses_what_is_next(db, cashier, cards, answered, tx.now)
+  proof chooses_what_is_next(db, cashier, cards, answered, last_moment(prompt, tx.now))
+  proof outlasts_checks(cards, answered, prompt, tx.now)
   next = check_is_next(cards, answered, prompt, tx.now)
   proof judges_by_todays_list(db, cards, cards[next], typed, tx.now)
   item = cards[next].item
@@ -159,6 +169,11 @@ export mutation answer(edit db: State, edit tx: Tx, prompt: Prompt, typed: Code?
 // Returns the position of the prompt's card. The server chooses what's asked, so nobody can pick
 // their own prompts, or be marked on an item that has been renamed since they read it.
 fn check_is_next(cards: [Card], answered: Size, prompt: Prompt, now: Moment) -> Size {
+  spec latest = position_at(cards, answered, prompt, now)
+  spec earlier = position_at(cards, answered, prompt, last_moment(prompt, now))
+  claim succeeds == (prompt.number == answered + 1 and (latest is not none or earlier is not none))
+  claim if succeeds { latest == some(result) or earlier == some(result) }
+
   if prompt.number == answered + 1 {
     if position_at(cards, answered, prompt, now) is some(next) { return next }
     if position_at(cards, answered, prompt, last_moment(prompt, now)) is some(next) { return next }

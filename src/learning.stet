@@ -93,6 +93,11 @@ pub fn retention(cards: [Card], now: Moment) -> Retention {
 
 // When the first check that isn't due yet falls due.
 pub fn next_check(cards: [Card], now: Moment) -> Moment? {
+  claim if result is some(first) { first > now and cards.any(it => it.check_at() == result) }
+  claim every card in cards {
+    if card.check_at() is some(at) and at > now { result is some(first) and first <= at }
+  }
+
   cards.filter_map(it => it.check_at()).filter(at => at > now).min()
 }
 
@@ -134,6 +139,13 @@ pub fn next_card(cards: [Card], answered: Size, now: Moment) -> Size? {
   claim every card in cards {
     if result is some(next) and not cards[next].needs_asking(now) {
       cards[next].last_prompt <= card.last_prompt
+    }
+  }
+
+  // No other card could be chosen, so the choice only changes when a turn does.
+  claim every position, card in cards {
+    if result is some(next) {
+      (cards[next].turn(answered, now), next) <= (card.turn(answered, now), position)
     }
   }
 

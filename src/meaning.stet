@@ -127,6 +127,10 @@ pub spec fn is_due(db: State, cashier: Str, item: Listed, now: Moment) -> Bool {
   check_at(db, cashier, item) is some(at) and at <= now
 }
 
+pub spec fn passes_check(db: State, cashier: Str, item: Listed, typed: Code?, now: Moment) -> Bool {
+  typed == some(item.code) and wait_of(db, cashier, item) is some(wait) and wait.ends <= now
+}
+
 pub spec fn keeps(db: State, cashier: Str, item: Listed, now: Moment) -> Bool {
   knows(db, cashier, item)
     and wait_of(db, cashier, item) is some(wait)

@@ -101,10 +101,12 @@ pub fn report(db: State, reader: Reader, now: Moment) -> Report {
 
   name = db.names.get(reader.owner) else fail calls.not_found("There's no such cashier.")
   cards = results.cards(db, reader)
+  proof results.retains_the_list(db, reader.owner, cards, now)
   lines = cards.map(card => item_progress(db, card, now))
   prove every position, card in cards {
     is_about(lines[position], card.item)
       and (lines[position].standing is :known) == meaning.knows(db, reader.owner, card.item)
+      and has_checks_of(db, reader.owner, card.item, now, lines[position])
   }
 
   Report {

@@ -61,8 +61,44 @@ fn card_for(db: State, reader: Reader, item: Listed) -> Card {
   claim result == meaning.card_of(db, reader.owner, item)
 
   rows = db.answers.all_with_key(it => it.item, (reader.owner, item.id)).to_list()
+
+  // These rows are the answers for the item, with the oldest first, and none is left out.
+  prove every (key, _) in rows {
+    key.0 == reader.owner and meaning.is_answer_for(db, reader.owner, item.id, key.1)
+  }
+
+  prove every i, a in rows {
+    every j, b in rows {
+      if i < j { a.0.1 < b.0.1 }
+    }
+  }
+
+  prove every n: Size {
+    if meaning.is_answer_for(db, reader.owner, item.id, n) {
+      db.answers.rows_with(it => it.item, (reader.owner, item.id)).has((reader.owner, n))
+    }
+  }
+
+  prove every n: Size {
+    if meaning.is_answer_for(db, reader.owner, item.id, n) {
+      any row in rows { row.0.1 == n }
+    }
+  }
+
+  prove meaning.last_asked(db, reader.owner, item.id) == rows.last()?.0.1
+  prove every i, row in rows {
+    meaning.last_below(db, reader.owner, item.id, row.0.1) == rows[..i].last()?.0.1
+  }
+
   var wait: Wait? = none, was_right = false
-  for (_, stored) in rows {
+  for done, (_, stored) in rows {
+    invariant if done == 0 {
+      wait is none and not was_right
+    } else {
+      wait == meaning.wait_after(db, reader.owner, item, rows[done - 1].0.1)
+        and was_right == (meaning.typed_at(db, reader.owner, rows[done - 1].0.1) == some(item.code))
+    }
+
     answer = opened(reader, stored)
     is_right = answer.typed == item.code
     wait = if is_right and was_right { checks.after_right_answer(wait, answer.at) } else { none }

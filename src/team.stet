@@ -2,7 +2,6 @@
 import fields
 import unicode
 import server/backend { Now, Request, Staff, User }
-import server/saved_state
 import ../share/item { Listed }
 import ./access
 import ./meaning
@@ -40,7 +39,7 @@ pub data Team { cashiers: List<Cashier>, items: List<TeamItem> }
 
 export query overview(request: Request, staff: Staff, now: Now) -> Team {
   claim if succeeds {
-    any saved_state.Database<State>.state(_) returned db {
+    any team_of(db, _, _, _) returned _ {
       any working_cashiers() returned ids { is_team_of(db, ids, now, result) }
     }
   }
@@ -109,6 +108,7 @@ fn team_of(db: State, viewer: User, ids: [Text], now: Moment) -> Team {
 
     prove every i, report in reports {
       (report.items[position].standing is :known) == meaning.knows(db, ids[i], item)
+        and report.items[position].is_kept == meaning.keeps(db, ids[i], item, now)
     }
 
     items.push(TeamItem {

@@ -20,11 +20,23 @@ proof fn same_last(a: State, b: State, cashier: Str, item_id: Str, end: Int) {
   claim meaning.last_below(a, cashier, item_id, end) == meaning.last_below(b, cashier, item_id, end)
 }
 
+proof fn same_wait(a: State, b: State, cashier: Str, item: Listed, number: Size) {
+  require differ_only_for_others(a, b, cashier)
+  decreases number
+  claim meaning.wait_after(a, cashier, item, number) == meaning.wait_after(b, cashier, item, number)
+
+  same_last(a, b, cashier, item.id, number)
+  if meaning.last_below(a, cashier, item.id, number) is some(previous) {
+    same_wait(a, b, cashier, item, previous)
+  }
+}
+
 proof fn same_card(a: State, b: State, cashier: Str, item: Listed) {
   require differ_only_for_others(a, b, cashier)
   claim meaning.card_of(a, cashier, item) == meaning.card_of(b, cashier, item)
 
   same_last(a, b, cashier, item.id, Size.largest() + 1)
+  if meaning.last_asked(a, cashier, item.id) is some(last) { same_wait(a, b, cashier, item, last) }
 }
 
 proof fn same_results(a: State, b: State, reader: Reader) {
