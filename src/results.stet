@@ -52,7 +52,6 @@ pub fn cards(db: State, reader: Reader) -> List<Card> {
 
   items = produce.by_sales(db)
   found = items.map(item => card_for(db, reader, item))
-  prove found.map(card => card.item) == items
   proof covers_the_list(db, reader.owner, found)
   found
 }

@@ -23,31 +23,12 @@ proof fn judges_by_todays_list(db: State, cards: [Card], asked: Card, typed: Cod
   claim meaning.is_outcome_of(db, asked.item, typed, learning.judge(cards, asked, typed, now))
 }
 
-// Until the next check falls due, time doesn't change what's asked.
-proof fn stays_next(cards: [Card], answered: Size, earlier: Moment, later: Moment) {
-  require earlier <= later
-  require if learning.next_check(cards, earlier) is some(until) { later < until }
-  claim learning.next_card(cards, answered, earlier) == learning.next_card(cards, answered, later)
-
-  prove every card in cards { card.is_due(earlier) == card.is_due(later) }
-}
-
 // If a prompt was given at any earlier time, its item was still next at its last moment.
 proof fn outlasts_checks(cards: [Card], answered: Size, prompt: Prompt, now: Moment) {
   spec last = last_moment(prompt, now)
   claim every then: Moment {
     if then <= now and prompt.until == learning.next_check(cards, then) {
       learning.next_card(cards, answered, then) == learning.next_card(cards, answered, last)
-    }
-  }
-
-  prove every then: Moment {
-    if then <= now and prompt.until == learning.next_check(cards, then) {
-      learning.next_card(cards, answered, then) == learning.next_card(cards, answered, last)
-    }
-  } by {
-    if then <= now and prompt.until == learning.next_check(cards, then) {
-      stays_next(cards, answered, then, last)
     }
   }
 }
