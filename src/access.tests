@@ -5,6 +5,7 @@ import server/scenarios { TestClient, anonymous }
 import server/two_worlds
 import ../share/item { Details }
 import ./account { joined, signed_in }
+import ./checks { first_day, go_to, top_three }
 import ./drill { Prompt, prompt_of, type_codes }
 import ./main { play }
 import ./people { id_of, invited }
@@ -58,6 +59,22 @@ test "a cashier can't tell whether another has practiced, or how it went" with s
     )
     for outsider in [copy bo, anonymous()] { try_writes(outsider, sue, prompt) }
     _ = type_codes(bo, ["4046"])
+  })
+}
+
+test "a cashier can't tell whether another has passed a check" with scenarios {
+  set_time_limit(5m)
+  two_worlds.run(play, worlds => {
+    ((sue, ann), bo) = (first_day(), joined("bo"))
+    _ = type_codes(bo, top_three + top_three)
+    go_to(2, "09:00")
+    prompt = prompt_of(ann)
+    _ = worlds.secretly(
+      owner: ann,
+      outsiders: [bo, anonymous()],
+      () => ann.post_call(Server.drill.answer(prompt, "4011")),
+    )
+    for outsider in [copy bo, anonymous()] { try_writes(outsider, sue, prompt) }
   })
 }
 
