@@ -44,6 +44,7 @@ Checks:
 - After a miss, the till shows the right code. Something that isn't a code at all, such as a blank, isn't an answer.
 - A prompt follows changes to the list until the cashier starts typing. If such a change has put another item first when they submit it, the answer isn't counted, and they're told so.
 - A check that falls due doesn't take the place of a prompt that's on the till, even before the cashier starts typing, since they may have read it. That prompt still counts, and the check comes after it.
+- If the server's clock is set back, what's due and what's kept go back with it. A check that's on the till then isn't counted if it's no longer due.
 - Renaming an item keeps its answers. Changing its code and changing it back does too. Removing it and adding it again doesn't.
 - Cashiers can look up every code and count under My progress.
 - "Lately rung up as" goes by a cashier's last two answers for an item, and today's codes.
