@@ -22,7 +22,18 @@ test "the waits are 20 hours, then 3, 7 and 21 days, and then 60 each time" {
 
 test "an early answer moves nothing, even if the clock has been set back" {
   wait = after_right_answer(none, hour(0))
-  expect after_right_answer(wait, each(hour(-100), hour(0), hour(20) - 1us)) == wait
+  expect after_right_answer(wait, each(hour(-100), hour(0), hour(12), hour(20) - 1us)) == wait
+}
+
+test "each check after the first can be passed 8 hours before its wait ends, and no sooner" {
+  var wait = after_right_answer(after_right_answer(none, hour(0)), hour(20))
+  for days in [7, 21, 60, 60] {
+    due = wait.ends - 8h
+    expect wait.falls_due() == due and after_right_answer(wait, due - 1us) == wait
+    next = after_right_answer(wait, due)
+    expect next.ends - due == 24h * days and after_right_answer(next, wait.ends) == next
+    wait = next
+  }
 }
 
 test "a late answer passes one check, and the next wait starts from it" {
@@ -80,7 +91,7 @@ fn asked(cashier: TestClient) -> Text {
   if prompt.is_check { "{prompt.name}, as a check" } else { prompt.name }
 }
 
-test "checks fall due 20 hours after the codes were learned" with scenarios {
+test "the first checks fall due 20 hours after the codes were learned" with scenarios {
   play(() => {
     (_, ann) = first_day()
     go_to(2, "04:59")
@@ -102,13 +113,13 @@ test "each check that's passed raises the kept share, even after a restart" with
     expect type_codes(ann, ["4011"]) == ["Bananas"] and figures(ann) == "90% known, 50% kept, 2 due"
     expect type_codes(ann, ["4048"]) == ["Limes"] and figures(ann) == "90% known, 75% kept, 1 due"
     expect type_codes(ann, ["4053"]) == ["Lemons"] and figures(ann) == "90% known, 90% kept, 0 due"
-    expect asked(ann) == "Kiwis" and next_check(ann) == time_on(5, "09:00")
-    go_to(5, "09:00")
+    expect asked(ann) == "Kiwis" and next_check(ann) == time_on(5, "01:00")
+    go_to(5, "01:00")
     expect figures(ann) == "90% known, 90% kept, 3 due"
   })
 }
 
-test "a code lapses a week after it's due, and one late check brings it back" with scenarios {
+test "a code lapses a week after its wait, and one late check brings it back" with scenarios {
   play(() => {
     (_, ann) = first_day()
     go_to(2, "09:00")
@@ -122,7 +133,7 @@ test "a code lapses a week after it's due, and one late check brings it back" wi
     call = Server.drill.answer(prompt_of(ann), "4011")
     first = ann.send(call)
     expect first.outcome is :remembered and ann.send(call) == Feedback { ..first, is_repeat: true }
-    expect figures(ann) == "90% known, 50% kept, 2 due" and next_check(ann) == time_on(27, "09:00")
+    expect figures(ann) == "90% known, 50% kept, 2 due" and next_check(ann) == time_on(27, "01:00")
   })
 }
 
@@ -158,7 +169,7 @@ test "a code that's changed and changed back is kept as it was" with scenarios {
     change_item(sue, "Bananas", it => { it.code = "4186" })
     expect figures(ann) == "40% known, 0% kept, 2 due" and next_check(ann) is none
     change_item(sue, "Bananas", it => { it.code = "4011" })
-    expect figures(ann) == "90% known, 50% kept, 2 due" and next_check(ann) == time_on(5, "09:00")
+    expect figures(ann) == "90% known, 50% kept, 2 due" and next_check(ann) == time_on(5, "01:00")
   })
 }
 

@@ -73,7 +73,7 @@ pub fn coverage(cards: [Card]) -> Coverage {
 
 // When a known item's check falls due. One that doesn't sell is only ever reviewed.
 pub fn Card.check_at(self) -> Moment? {
-  if @item.weekly_sales > 0 { @wait?.ends } else { none }
+  if @item.weekly_sales > 0 { @wait?.falls_due() } else { none }
 }
 
 pub fn Card.is_due(self, now: Moment) -> Bool { @check_at() is some(at) and at <= now }
@@ -193,7 +193,7 @@ pub fn judge(cards: [Card], asked: Card, typed: Code?, now: Moment) -> Outcome {
   code = typed else return :passed
   if code == asked.item.code {
     if asked.streak() == 1 { return :learned }
-    return if asked.wait is some(wait) and wait.ends <= now { :remembered } else { :right }
+    return if asked.wait is some(wait) and wait.falls_due() <= now { :remembered } else { :right }
   }
 
   other = cards.first_where(it => it.item.code == code) else return :no_such_code

@@ -94,6 +94,11 @@ pub spec fn is_coverage_of(db: State, cashier: Str, shown: Coverage) -> Bool {
 
 // ## Checks
 
+// A check falls due 8 hours before its wait ends, unless it's the first.
+pub spec fn falls_due(wait: Wait) -> Moment {
+  if wait.stage is :learned { wait.ends } else { wait.ends - 8h }
+}
+
 // The item's wait as it stood after answer `number`, going by today's code.
 pub spec fn wait_after(db: State, cashier: Str, item: Listed, number: Size) -> Wait? {
   decreases number
@@ -106,7 +111,7 @@ pub spec fn wait_after(db: State, cashier: Str, item: Listed, number: Size) -> W
 
   wait = wait_after(db, cashier, item, previous)
     else return Wait { stage: :learned, ends: answer.at + 20h }
-  if answer.at < wait.ends { return wait }
+  if answer.at < falls_due(wait) { return wait }
   match wait.stage {
     :learned => Wait { stage: :passed_once, ends: answer.at + 24h * 3 }
     :passed_once => Wait { stage: :passed_twice, ends: answer.at + 24h * 7 }
@@ -120,7 +125,7 @@ pub spec fn wait_of(db: State, cashier: Str, item: Listed) -> Wait? {
 }
 
 pub spec fn check_at(db: State, cashier: Str, item: Listed) -> Moment? {
-  if item.weekly_sales == 0 { none } else { wait_of(db, cashier, item)?.ends }
+  if item.weekly_sales == 0 { none } else { falls_due(try wait_of(db, cashier, item)) }
 }
 
 pub spec fn is_due(db: State, cashier: Str, item: Listed, now: Moment) -> Bool {
@@ -128,7 +133,7 @@ pub spec fn is_due(db: State, cashier: Str, item: Listed, now: Moment) -> Bool {
 }
 
 pub spec fn passes_check(db: State, cashier: Str, item: Listed, typed: Code?, now: Moment) -> Bool {
-  typed == some(item.code) and wait_of(db, cashier, item) is some(wait) and wait.ends <= now
+  typed == some(item.code) and wait_of(db, cashier, item) is some(wait) and falls_due(wait) <= now
 }
 
 pub spec fn keeps(db: State, cashier: Str, item: Listed, now: Moment) -> Bool {

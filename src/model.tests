@@ -113,6 +113,11 @@ pub fn Model.unknown(self, who: Int) -> List<Stocked> {
   @by_sales().filter(it => not @knows(who, it))
 }
 
+// A check can be taken a shift early, unless that would keep a code within 20 hours of learning it.
+fn due_hour(ends: Int, passed: Int) -> Int {
+  if passed == 0 { ends } else { ends - 8 }
+}
+
 // Returns the hour at which a known item's wait ends, and how many checks it has passed.
 fn Model.wait(self, who: Int, it: Stocked) -> (Int, Int)? {
   answers = @histories[who].filter(typed => typed.serial == it.serial)
@@ -120,7 +125,7 @@ fn Model.wait(self, who: Int, it: Stocked) -> (Int, Int)? {
   run = answers[last_miss + 1..]
   var ends = (try run.get(1)).hour + 20, passed = 0
   for typed in run[2..] {
-    if typed.hour >= ends {
+    if typed.hour >= due_hour(ends, passed) {
       ends = typed.hour + 24 * ([3, 7, 21].get(passed) else 60)
       passed += 1
     }
@@ -130,7 +135,8 @@ fn Model.wait(self, who: Int, it: Stocked) -> (Int, Int)? {
 }
 
 pub fn Model.check_hour(self, who: Int, it: Stocked) -> Int? {
-  if it.details.weekly_sales == 0 { none } else { @wait(who, it)?.0 }
+  (ends, passed) = try @wait(who, it)
+  if it.details.weekly_sales == 0 { none } else { due_hour(ends, passed) }
 }
 
 pub fn Model.is_due(self, who: Int, it: Stocked) -> Bool {
@@ -173,7 +179,9 @@ pub fn Model.rung_up_as(self, who: Int, it: Stocked) -> Text? {
 pub fn Model.answer(edit self, who: Int, asked: Stocked, code: Code?) -> Feedback {
   outcome: Outcome = if code is none {
     :passed
-  } else if code == asked.details.code and @wait(who, asked) is some((ends, _)) and @hour >= ends {
+  } else if code == asked.details.code
+      and @wait(who, asked) is some((ends, passed))
+      and @hour >= due_hour(ends, passed) {
     :remembered
   } else if code == asked.details.code {
     if @standing(who, asked) is :halfway { :learned } else { :right }

@@ -61,7 +61,7 @@ test "a cashier and their supervisor see what's kept, and when each check is due
     expect tab.has_text(css(".kept-meaning"), "A code is kept once")
     expect column(tab, 1) == ["Bananas", "Limes", "Kiwis", "Lemons"]
     expect column(tab, 4) == ["Yes", "No", "", "No"]
-    expect column(tab, 5) == ["Mar 5, 2027, 9:00 AM", "Mar 2, 2027, 5:00 AM Due", "", ""]
+    expect column(tab, 5) == ["Mar 5, 2027, 1:00 AM", "Mar 2, 2027, 5:00 AM Due", "", ""]
 
     _ = type_codes(ann, ["4048", "4030", "4030"])
     expect becomes_true(15s, () => tab.is_visible("Caught up"))

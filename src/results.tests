@@ -122,9 +122,11 @@ fn Day.change_list(edit self) {
 
 // ## Time
 
-// Several of these end a wait exactly, or fall an hour short of that. The scene's own steps take
-// far less than an hour in all.
-const gaps: List<Int> = [1, 1, 19, 20, 20, 71, 72, 167, 168, 240, 504, 1_440]
+// Several of these reach a check or the end of a wait exactly, or fall an hour short of that. The
+// scene's own steps take far less than an hour in all.
+const gaps: List<Int> = [
+  1, 1, 12, 19, 20, 20, 63, 64, 71, 72, 159, 160, 167, 168, 239, 240, 504, 1_440,
+]
 
 fn Day.pass_time(edit self) {
   hours = gaps[@rng.below(gaps.size)]

@@ -4,7 +4,7 @@ import locale
 pub view KeptMeaning() {
   <p class="muted kept-meaning">
     "A code is kept once it's right at a check, 20 hours or more after it was learned. "
-    "It stays kept until it's missed, or its next check is a week overdue."
+    "It stays kept until it's missed, or its next check has been due for a week and 8 hours."
   </p>
 }
 
