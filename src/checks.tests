@@ -1,12 +1,17 @@
+import test_tabs { css }
 import time
+import server/private_rows { Private }
 import server/scenarios { TestClient, checkpoint, kill, move_clock, start }
 import ../share/item { Code, Details }
 import ../share/percent
-import ./account { joined }
+import ./account { joined, signed_in }
 import ./drill { Feedback, Prompt, prompt_of, type_codes }
 import ./main { play }
 import ./people { invited }
-import ./produce { change_item }
+import ./produce { change_item, column }
+import ./progress
+import ./state { Answer, Item, State }
+import ./learning
 
 fn hour(number: Int) -> Moment { Moment.epoch() + 1h * number }
 
@@ -53,7 +58,8 @@ test "an item is kept from its first pass until 7 days after its wait ends" {
 
 // Day 1 is the day on which a scene starts, March 1.
 fn time_on(day_number: Int, clock: Str) -> Moment {
-  time.parse("2027-03-{day_number.zero_pad(2)}T{clock}:00Z") else panic("that isn't a time")
+  on_day_one = time.parse("2027-03-01T{clock}:00Z") else panic("that isn't a time")
+  on_day_one + 24h * (day_number - 1)
 }
 
 // Sets the server's clock, apart from the few seconds that the scene's steps have taken.
@@ -230,4 +236,158 @@ test "nobody can take a check early by forging its prompt" with scenarios {
     forged = Prompt { number: 7, item_id: bananas.id, name: "Bananas", is_check: true, until }
     expect ann.send(Server.drill.answer(forged, "4011")) fails e and e.code == "not_due"
   })
+}
+
+// ## A shift early
+
+// Returns Sue and Ann, who has learned the whole list at 09:00 on day 1, and passed a check on each
+// item at 16:00 on day 2. So her waits end at 16:00 on day 5.
+fn second_day() -> (TestClient, TestClient) {
+  (sue, ann) = (invited("sue", :supervisor).0, joined("ann"))
+  sue.send(Server.produce.add(Details { name: "Bananas", code: "4011", weekly_sales: 500 }))
+  sue.send(Server.produce.add(Details { name: "Limes", code: "4048", weekly_sales: 300 }))
+  sue.send(Server.produce.add(Details { name: "Lemons", code: "4053", weekly_sales: 200 }))
+  _ = type_codes(ann, top_three + top_three)
+  pass_all_three(ann, 2, "16:00")
+  (sue, ann)
+}
+
+fn pass_all_three(ann: TestClient, day_number: Int, clock: Str) {
+  go_to(day_number, clock)
+  for position, name in ["Bananas", "Limes", "Lemons"] {
+    expect asked(ann) == "{name}, as a check"
+    expect ann.send(Server.drill.answer(prompt_of(ann), top_three[position])).outcome is :remembered
+  }
+
+  expect figures(ann) == "100% known, 100% kept, 0 due"
+}
+
+test "every screen has a check falling due 8 hours before its wait ends" with scenarios, test_tabs {
+  play(() => {
+    (sue, ann) = second_day()
+    go_to(5, "07:59")
+    expect ann.open_tab("/").texts(css(".caught-up"))
+      == ["You're caught up. Next check: Mar 5, 2027, 8:00 AM"]
+    (mine, team) = (ann.open_tab("/progress"), sue.open_tab("/team"))
+    expect mine.texts(css(".stats dd"))[4..7]
+      == ["0", "Caught up", "Next check: Mar 5, 2027, 8:00 AM"]
+    expect column(mine, 5) == List.filled(3, "Mar 5, 2027, 8:00 AM") and column(team, 4) == ["0"]
+
+    go_to(5, "08:00")
+    mine.reload()
+    team.reload()
+    expect mine.texts(css(".stats dd"))[4] == "3" and not mine.is_visible("Caught up")
+    expect column(mine, 5) == List.filled(3, "Mar 5, 2027, 8:00 AM Due")
+      and column(team, 4) == ["3"]
+    till = ann.open_tab("/")
+    expect till.is_visible("3 checks due") and till.count(css(".caught-up")) == 0
+    expect till.texts(css("#check, #prompt")) == ["Check", "Bananas"]
+    till.type("Code", "4011")
+    till.press("enter")
+    expect till.is_visible("Check passed. You've kept Bananas!")
+  })
+}
+
+test "a check that's taken early isn't asked again when its old wait ends" with scenarios {
+  play(() => {
+    (_, ann) = second_day()
+    pass_all_three(ann, 5, "09:00")
+    if each(false, true) {
+      kill()
+      start([])
+    }
+
+    expect next_check(ann) == time_on(12, "01:00")
+    go_to(5, "16:00")
+    for code in top_three {
+      expect figures(ann) == "100% known, 100% kept, 0 due" and not prompt_of(ann).is_check
+      expect ann.send(Server.drill.answer(prompt_of(ann), code)).outcome is :right
+    }
+
+    expect ann.send(Server.progress.mine()).items.map(it => it.check_at?.round_down(1m))
+      == List.filled(3, some(time_on(12, "01:00")))
+  })
+}
+
+test "each wait starts from the early answer, and is as long as ever" with scenarios {
+  play(() => {
+    (_, ann) = second_day()
+    pass_all_three(ann, 5, "09:00")
+    pass_all_three(ann, 12, "08:00")
+    expect next_check(ann) == time_on(33, "00:00")
+
+    // A session lasts 30 days.
+    go_to(33, "07:00")
+    ann_again = signed_in("ann")
+    pass_all_three(ann_again, 33, "07:00")
+    expect next_check(ann_again) == time_on(92, "23:00")
+  })
+}
+
+test "an early miss is a miss" with scenarios {
+  play(() => {
+    (_, ann) = second_day()
+    go_to(5, "09:00")
+    expect ann.send(Server.drill.answer(prompt_of(ann), "4048")).outcome == :charged_for("Limes")
+    expect figures(ann) == "50% known, 50% kept, 2 due"
+  })
+}
+
+test "a code lapses no sooner for having fallen due early" with scenarios, test_tabs {
+  play(() => {
+    (_, ann) = second_day()
+    go_to(12, "15:59")
+    expect figures(ann) == "100% known, 100% kept, 3 due"
+    go_to(12, "16:00")
+    expect figures(ann) == "100% known, 0% kept, 3 due"
+
+    // The checks fell due at 08:00 on day 5.
+    expect ann.open_tab("/").has_text(css(".kept-meaning"), "due for a week and 8 hours")
+  })
+}
+
+test "a prompt still counts after a check falls due early" with scenarios {
+  play(() => {
+    (sue, ann) = second_day()
+    sue.send(Server.produce.add(Details { name: "Kiwis", code: "4030", weekly_sales: 400 }))
+    go_to(5, "07:59")
+    kiwis = prompt_of(ann)
+    go_to(5, "08:01")
+    expect kiwis.name == "Kiwis" and ann.send(Server.drill.answer(kiwis, "4030")).outcome is :right
+    expect asked(ann) == "Bananas, as a check"
+  })
+}
+
+test "an item with a count of 0 doesn't fall due early either" with scenarios, test_tabs {
+  play(() => {
+    (sue, ann) = second_day()
+    go_to(5, "09:00")
+    change_item(sue, "Bananas", it => { it.weekly_sales = 0 })
+    expect figures(ann) == "100% known, 100% kept, 2 due" and asked(ann) == "Limes, as a check"
+    tab = ann.open_tab("/progress")
+    expect column(tab, 1)[2] == "Bananas" and column(tab, 5)[2] == ""
+  })
+}
+
+test "an answer that was saved before there was leeway passes its check too" {
+  var db = State {}
+  db.names.put("ann", "Ann")
+  db.items.put("1", Item { name: "Bananas", code: "4011", weekly_sales: 500 })
+
+  // These are the outcomes that she was told then.
+  told: List<(Moment, learning.Outcome)> = [
+    (time_on(1, "09:00"), :right),
+    (time_on(1, "09:00"), :learned),
+    (time_on(2, "16:00"), :remembered),
+    (time_on(5, "09:00"), :right),
+    (time_on(5, "16:00"), :remembered),
+  ]
+
+  for done, (at, outcome) in told {
+    answer = Answer { item_id: "1", name: "Bananas", code: "4011", typed: "4011", outcome, at }
+    db.answers.insert(("ann", done + 1), Private("ann", answer))
+  }
+
+  report = progress.report(db, private_rows.read_as("ann"), time_on(5, "17:00"))
+  expect report.retention.kept_sales == 500 and report.retention.next_check == time_on(12, "01:00")
 }
