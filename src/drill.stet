@@ -152,6 +152,7 @@ export mutation answer(edit db: State, edit tx: Tx, prompt: Prompt, typed: Code?
   proof outlasts_checks(cards, answered, prompt, tx.now)
   next = check_is_next(cards, answered, prompt, tx.now)
   proof judges_by_todays_list(db, cards, cards[next], typed, tx.now)
+  proof judges_checks(db, cashier, cards, cards[next], typed, tx.now)
   item = cards[next].item
   saved = Answer {
     item_id: item.id,

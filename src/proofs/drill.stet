@@ -23,6 +23,19 @@ proof fn judges_by_todays_list(db: State, cards: [Card], asked: Card, typed: Cod
   claim meaning.is_outcome_of(db, asked.item, typed, learning.judge(cards, asked, typed, now))
 }
 
+proof fn judges_checks(
+  db: State,
+  cashier: Str,
+  cards: [Card],
+  asked: Card,
+  typed: Code?,
+  now: Moment,
+) {
+  require asked == meaning.card_of(db, cashier, asked.item)
+  claim (learning.judge(cards, asked, typed, now) is :remembered)
+    == meaning.passes_check(db, cashier, asked.item, typed, now)
+}
+
 // If a prompt was given at any earlier time, its item was still next at its last moment.
 proof fn outlasts_checks(cards: [Card], answered: Size, prompt: Prompt, now: Moment) {
   spec last = last_moment(prompt, now)
