@@ -2,6 +2,7 @@
 import fields
 import unicode
 import server/backend { Now, Request, Staff, User }
+import server/saved_state
 import ../share/item { Listed }
 import ./access
 import ./meaning
@@ -39,14 +40,19 @@ pub data Team { cashiers: List<Cashier>, items: List<TeamItem> }
 
 export query overview(request: Request, staff: Staff, now: Now) -> Team {
   claim if succeeds {
-    any team_of(db, _, _, _) returned _ {
+    any saved_state.Database<State>.state(_) returned db {
       any working_cashiers() returned ids { is_team_of(db, ids, now, result) }
     }
   }
 
-  // This goes through everyone's answers, and `read` lets the tills be served meanwhile.
   (viewer, ids) = (User.of_staff(staff), working_cashiers())
-  database.read(request, db => team_of(db, viewer, ids, now))
+  db = database.state()
+
+  // This goes through everyone's answers, and `read` lets the tills be served meanwhile. A claim
+  // can't name the State that `read` passes in, so this uses the one that was just taken.
+  shown = database.read(request, _ => team_of(db, viewer, ids, now))
+  prove is_team_of(db, ids, now, shown)
+  shown
 }
 
 // Each of these cashiers is listed with their own figures, and each item with how many know it, and
