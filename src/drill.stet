@@ -154,6 +154,8 @@ export mutation answer(edit db: State, edit tx: Tx, prompt: Prompt, typed: Code?
   proof judges_by_todays_list(db, cards, cards[next], typed, tx.now)
   proof judges_checks(db, cashier, cards, cards[next], typed, tx.now)
   item = cards[next].item
+  prove meaning.listed_as(db, prompt.item_id) == some(item)
+  prove is_next(db, cashier, prompt, now) or is_next(db, cashier, prompt, last_moment(prompt, now))
   saved = Answer {
     item_id: item.id,
     name: item.name,
