@@ -1,6 +1,6 @@
 # Produce Codes That Matter
 
-A drill that teaches cashiers produce codes in order of how often the store sells each item, and reports the share of sales that each of them could ring up. It checks each known code again on later days, and a second figure, the *kept share*, says how much has stuck.
+A drill that teaches cashiers produce codes in order of how often the store sells each item, and reports the share of sales that each of them could ring up. It checks each known code again on later days, and a second figure, the *kept share*, says how much has stuck. The first check falls due 20 hours after a code is learned. Each later one falls due 8 hours before its wait ends, so that it can be taken earlier in a shift than the last one was.
 
 - **Cashiers** get an item's name on a till, and type its code. A wrong one shows what the customer would have been charged for. *My progress* has their coverage, their kept share, and their standing and next check for every item.
 - **Supervisors** enter the produce or paste it from a spreadsheet, and preview a new season's counts before saving them. *Team* has each cashier's coverage, kept share and checks due, and the codes that are most worth teaching.
@@ -21,10 +21,11 @@ The server also starts with no settings, but nobody can sign in until there's an
 |-|-|
 | An item is known exactly when that cashier's own last two answers for it match its current code | Whether one that isn't known is shown as right once, missed or not tried, and "Lately rung up as" |
 | The practice screen, My progress and Team are sent the known items' sales and all sales, by today's whole list and counts. Coverage is under 100% while an item that sells is unknown | The figures and drawings on the screens, the team's averages, and who is in the team |
-| Those screens are sent the kept sales and the number of checks due, by the waits in NOTES.md and that cashier's saved answers. Practice and My progress are sent when the next check falls due, and My progress whether each item is kept and when it's due | The dates and words on the screens, "caught up", and that Team's figures are worked out from the store's latest rows |
+| Those screens are sent the kept sales and the number of checks due, by the waits in NOTES.md and that cashier's saved answers. Practice and My progress are sent when the next check falls due, and My progress whether each item is kept and when it's due. Team's figures come from the rows that the store holds during that request | The dates and words on the screens, and "caught up". That the tills are served while Team opens is only timed, by the slow script below |
 | An item is only kept after a right answer at least 20 hours after the one that made it known, with no miss since. The kept sales are never above the known sales. Time alone never raises the kept sales, and doesn't change coverage | That the screens draw both shares from those figures |
+| The right code for a prompt that was sent as a check is reported as passing it, at any later time, if only time has passed and the prompt has no answer yet. One answer moves its item on by one wait at most. After a check is passed, that item isn't due by the time its old wait ends, whatever is answered meanwhile, unless the clock is set back | That the till shows the Check mark, and says that the check is passed |
 | A known item that isn't due is never asked while one is unknown or due. One of those is only passed over for one that sells at least as well, unless it was one of the last two asked. Review goes to the one that has waited longest. A prompt is sent as a check exactly when its item is due | That ties go by name, and the lists of what to learn and of the last answers |
-| A prompt that the practice screen was sent is accepted at any later time, if only time has passed. A first answer is only accepted for the item that's next then, or that was next just before an earlier time which the prompt gives. That time comes from the browser, so a cashier who forges it can put off their own checks. An answer is saved as it was typed, against that item and at the server's time. It's reported as passing a check exactly when it's right and the wait has ended | That the till holds its prompt when a check falls due. Lost replies, two tabs, crashes and restarts |
+| A prompt that the practice screen was sent is accepted at any later time, if only time has passed. A first answer is only accepted for the item that's next then, or that was next just before an earlier time which the prompt gives. That time comes from the browser, so a cashier who forges it can put off their own checks. An answer is saved as it was typed, against that item and at the server's time. It's reported as passing a check exactly when it's right and that check has fallen due, or would have if the item's count weren't 0 | That the till holds its prompt when a check falls due. Lost replies, two tabs, crashes and restarts |
 | A wrong code is put down to one of today's items that has that code, whenever there is one | That the till shows it |
 | Submitting an answered prompt again changes nothing, and reports the first answer. No mutation changes or removes an answer, or adds any but the caller's own next one | That calls which arrive together take effect one at a time |
 | Saved answers can only be opened for their owner, a supervisor or an admin. What a cashier is sent when they practice, answer or ask for anyone's progress, even a refusal, doesn't depend on another's answers | That no other call tells a cashier about another's practice or email address. How long a reply takes isn't even tested |
@@ -40,7 +41,7 @@ Most of the right column's figures are compared with a plain model, in src/model
     stet prove --thorough
     stet test --thorough --scripts    # the scripts run the built server, and need Python 3
 
-Waits aren't saved, but worked out from the answers, so a screen takes longer as they grow. slow/long_history.py, which the gate doesn't run, times 30 cashiers with 10,000 answers each on 300 items. Team then takes about 0.2 s, and a prompt and its answer about 15 ms.
+Waits aren't saved, but worked out from the answers, so a screen takes longer as they grow. slow/long_history.py, which the gate doesn't run, times 30 cashiers with 10,000 answers each on 300 items. Team then takes about 0.15 s, and a prompt and its answer about 15 ms.
 
 ## Reading the code
 Start with NOTES.md, which has the rules, and src/learning.stet, which has the drill's logic, with the waits in src/checks.stet. src/state.stet has the saved data, and src/access.stet says who may see whose results. src/meaning.stet defines the rules' words for the claims, src/privacy.stet proves that results are private, src/harms.stet that checks do no harm, and src/proofs/ has lemmas. The other files in src/ export what the screens in site/src/ call, and both sides use share/. After changing a saved type, run `stet accept`. Commit what `stet prove` saves in proofs/.
