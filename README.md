@@ -15,28 +15,34 @@ Open http://127.0.0.1:8081 and sign in. Under *Produce*, enter your items or sta
 The server also starts with no settings, but nobody can sign in until there's an admin. Admins give roles, and can demote or disable each other. To let people join as cashiers without an invitation, see share/joining.stet.
 
 ## What's proved, and what's tested
-`stet prove` shows the left column, from the saved rows to what the server sends. It takes the store and the sign-in library on trust, and says nothing of a call that panics. Which names count as the same is only tested.
+The proofs are about the server: what it saves, and what it sends to the screens. They trust the store and the sign-in library, and say nothing of a call that panics. These gaps apply to every rule below, and are only tested:
+- **The screens.** That covers the figures, dates and words that they draw, and that a form keeps and sends what was typed in it. Only two of their helpers are proved, which round a percentage down and work out a paste's changes.
+- **Accidents and races:** lost replies, two tabs, calls that arrive together, crashes and restarts, and that a season or a paste is saved whole through them.
+- **Which names count as the same,** such as two that differ only in their spaces.
 
 | Proved | Only tested |
 |-|-|
-| An item is known exactly when that cashier's own last two answers for it match its current code | Whether one that isn't known is shown as right once, missed or not tried, and "Lately rung up as" |
-| The practice screen, My progress and Team are sent the known items' sales and all sales, by today's whole list and counts. Coverage is under 100% while an item that sells is unknown | The figures and drawings on the screens, the team's averages, and who is in the team |
-| Those screens are sent the kept sales and the number of checks due, by the waits in NOTES.md and that cashier's saved answers. Practice and My progress are sent when the next check falls due, and My progress whether each item is kept and when it's due. Team's figures come from the rows that the store holds during that request | The dates and words on the screens, and "caught up". That the tills are served while Team opens is only timed, by the slow script below |
-| An item is only kept after a right answer at least 20 hours after the one that made it known, with no miss since. The kept sales are never above the known sales. Time alone never raises the kept sales, and doesn't change coverage | That the screens draw both shares from those figures |
-| The right code for a prompt that was sent as a check is reported as passing it, at any later time, if only time has passed and the prompt has no answer yet. One answer moves its item on by one wait at most. After a check is passed, that item isn't due by the time its old wait ends, whatever is answered meanwhile, unless the clock is set back | That the till shows the Check mark, and says that the check is passed |
-| A known item that isn't due is never asked while one is unknown or due. One of those is only passed over for one that sells at least as well, unless it was one of the last two asked. Review goes to the one that has waited longest. A prompt is sent as a check exactly when its item is due | That ties go by name, and the lists of what to learn and of the last answers |
-| A prompt that the practice screen was sent is accepted at any later time, if only time has passed. A first answer is only accepted for the item that's next then, or that was next just before an earlier time which the prompt gives. That time comes from the browser, so a cashier who forges it can put off their own checks. An answer is saved as it was typed, against that item and at the server's time. It's reported as passing a check exactly when it's right and that check has fallen due, or would have if the item's count weren't 0 | That the till holds its prompt when a check falls due. Lost replies, two tabs, crashes and restarts |
-| A wrong code is put down to one of today's items that has that code, whenever there is one | That the till shows it |
-| Submitting an answered prompt again changes nothing, and reports the first answer. No mutation changes or removes an answer, or adds any but the caller's own next one | That calls which arrive together take effect one at a time |
-| Saved answers can only be opened for their owner, a supervisor or an admin. What a cashier is sent when they practice, answer or ask for anyone's progress, even a refusal, doesn't depend on another's answers | That no other call tells a cashier about another's practice or email address. How long a reply takes isn't even tested |
-| Only a supervisor or an admin changes the produce list or its counts | Who may sign in, invite, disable, give roles or open Team |
-| Adding, editing or removing an item changes no other item, and saves what was entered. It's refused just when the item has changed or gone since it was shown, a name or a code is taken, or the list is full. Removing one that has gone does nothing | That the forms send what was shown and typed, and what a refusal says |
-| A season's save leaves exactly the counts that were entered, and every name, code and answer as it was. It's refused just when its form is stale, or doesn't list today's items | Its preview, that the form keeps every count until it's saved, and that it's saved whole through a crash or a race |
-| A paste saves every row's code and count under its name, changes no other item, and removes none. It's refused if the list has changed since its preview, and accepted if it hasn't, nothing clashes, and the items and the rows together come to 2,000 or fewer | Reading the pasted text, refusing one that clashes or overfills the list, accepting one nearer the limit, and that it's saved whole through a crash or a race |
+| **Known.** An item is known exactly when that cashier's last two answers for it match its current code | Whether any other item is right once, missed or not tried, and "Lately rung up as" |
+| **Coverage** goes by the known items and today's counts, on Practice, My progress and Team. It's under 100% while an item that sells is unknown, and time alone doesn't change it | The team's averages |
+| **The kept share and the checks due** follow the waits in NOTES.md on those three screens, and so do the dates of checks. The kept share is never above the coverage, and time alone never raises it | "Caught up" |
+| **Team,** when it opens, has figures from what's saved at that time | That it opens, and who is in the team. That it doesn't hold up the tills is only timed, by the slow script below |
+| **Cramming keeps nothing.** An item is only kept after a right answer at least 20 hours after it was learned, with no miss since | |
+| **A check is marked** exactly when its item is due. The right code then passes it, if the prompt has no answer yet, and the list and the clock haven't been changed | |
+| **A check is passed** exactly when the answer is right and the check has fallen due. An item with a count of 0 is never due, but can pass in review | |
+| **One answer passes one check at most.** A check that's taken early isn't due again when its old wait ends, unless the clock is set back | |
+| **The best seller that's unknown or due is asked first,** though the last two that were asked sit out if there's another. With nothing unknown or due, the item that has waited longest is reviewed | That ties go by name, and the lists of what to learn and of the last answers |
+| **Only the next prompt can be answered,** and it still counts however long the cashier takes, unless the list changes meanwhile. The answer is saved as it was sent, with the server's time. A cashier who forges a prompt can put off their own checks | |
+| **A wrong code** is put down to the item that has it today, if there is one | |
+| **A prompt counts once.** Submitting it again changes nothing, and reports the first answer. Nobody can change or remove an answer, or answer for someone else | |
+| **Answers are private** to their cashier, supervisors and admins. Nothing that a cashier is sent when they practice or ask for progress depends on anyone else's answers | That no other call tells a cashier about another's practice or email address. Whether a reply's speed gives anything away isn't even tested |
+| **Only a supervisor or an admin changes the list** or its counts | Who may sign in, invite, disable, give roles or open Team |
+| **Adding, editing or removing an item** saves what the form sent, and changes no other item. It's refused just when the item has changed since it was shown, a name or a code is taken, or the list is full. An item that has gone can't be edited, and removing it does nothing | What a refusal says |
+| **A season's save** leaves exactly the counts that its form sent, and changes no item's name or code and no answer. It's refused just when the form is out of date, or doesn't list today's items | Its preview |
+| **A paste** saves each row's code and count under its name, and changes or removes no other item. It's refused if the list has changed since its preview. Otherwise it's accepted if nothing clashes, and the items and the rows together come to 2,000 or fewer | Reading the pasted text into rows, and what happens to a paste that clashes or comes to more than that |
 
-That no two items share a code or a name is checked by the store on every change, and so is who may set a person's name. The rules about who changes the list and the answers cover any mutation that's added later. The other proofs cover the exports that they name, so a new one needs its own. Nothing about the page is proved, apart from two functions in share/, which round a percentage and work out a paste's changes.
+Two rules are checked on every change, and not proved: no two items share a code or a name, and a cashier can't set anyone else's name. The proofs of who may change the list and the answers cover any mutation that's added later. The others cover today's exports, so a new export needs its own.
 
-Most of the right column's figures are compared with a plain model, in src/model.tests, over random days of practice, edits, pastes and new seasons, with gaps of an hour to 60 days.
+Most of the figures that are only tested are compared with a plain model, in src/model.tests, over random days of practice, edits, pastes and new seasons, with gaps of an hour to 60 days. REVIEWS.md has what reviewers tried, and the bugs that they found.
 
     stet prove --thorough
     stet test --thorough --scripts    # the scripts run the built server, and need Python 3
