@@ -1,8 +1,5 @@
 # Notes
 
-## Open questions about the spec
-- Should the first check have leeway too? Checks were to fall due 8 hours before their wait ends, but the first wait is 20 hours, so a code would be kept 12 hours after it was learned. That breaks the rule on cramming below, so the first check has no leeway, and every later one has. For it to have any, that rule has to say 12 hours, or the first wait has to be 28.
-
 ## Rules that must always hold
 Who may do what:
 - A visitor can only sign in, or choose a password by a mailed link. Joining is by invitation.
@@ -39,11 +36,11 @@ Checks:
 - With nothing unknown or due, the cashier is caught up, and the drill reviews the item that has waited longest.
 - "I don't know" is a miss.
 - When an answer makes an item known, a wait of 20 hours starts. A right answer at or after the time that its check falls due passes the check, however the item came up, and starts the next wait from that answer: 3 days, then 7, then 21, then 60 each time. An earlier right answer moves nothing. After a miss, the item starts over.
-- The first check falls due when the 20 hours end. Each later one falls due 8 hours before its wait ends. The dates on the screens are when checks fall due.
+- The first check has no leeway, and falls due when the 20 hours end. Each later one falls due 8 hours before its wait ends. The dates on the screens are when checks fall due.
 - Waits go by the cashier's latest unbroken run of answers that match the item's current code, including answers from before there were checks or leeway. A day is 24 hours, by the server's clock, and dates are shown in the reader's time zone.
 - "Your last answers" shows what the cashier was told at the time, even for an old answer that now counts as passing a check, or no longer does.
 - A known item is due once its check has fallen due, unless its count is 0. The drill orders it exactly as it does an unknown one.
-- An item is kept while it's known, has passed a check in that run, and is less than 7 days past the end of its wait, which is 7 days and 8 hours after its check falls due. The kept share is the kept items' sales divided by all sales. An item with a count of 0 shows no date, but can pass a check in review.
+- An item is kept while it's known, has passed a check in that run, and is less than 7 days past the end of its wait, which is 7 days and 8 hours after its check falls due. The kept share is the kept items' sales divided by all sales. An item with a count of 0 shows no date and still lapses, but can pass a check in review.
 - Coverage and the kept share needn't resist cheating, and answers aren't limited.
 - After a miss, the till shows the right code. Something that isn't a code at all, such as a blank, isn't an answer.
 - A prompt follows changes to the list until the cashier starts typing. If such a change has put another item first when they submit it, the answer isn't counted, and they're told so.
