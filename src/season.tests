@@ -263,6 +263,51 @@ test "new counts are saved together or not at all, if the server crashes or its 
   })
 }
 
+// ## Going down the counts with Enter
+
+// `tab.type` replaces what's in a field, which a person's keys only do if it's selected.
+pub fn press_keys(tab: BrowserTab, keys: Str) {
+  for key in keys.chars {
+    tab.press(if key == '\n' { "enter" } else { "{key}" })
+  }
+}
+
+fn select_count(tab: BrowserTab, name: Str) {
+  tab.click("{name} sold a week")
+  tab.press("ctrl+a")
+}
+
+test "a count that's typed after Enter replaces the next row's" with scenarios, test_tabs {
+  play(() => {
+    admin = open_big_store()
+    (tab, before) = (admin.open_tab("/produce/season"), counts_by_name(admin))
+    tab.type("Season", "Winter")
+    select_count(tab, "Bananas")
+    press_keys(tab, "1500\n650\n\n480\n")
+    select_count(tab, "Jalapeño peppers")
+    press_keys(tab, "85\n75")
+    select_count(tab, "Yellow peaches")
+    press_keys(tab, "5\n7")
+    expect counts_by_name(admin) == before
+
+    tab.click("Save counts")
+    var wanted = copy before
+    for (name, count) in [
+      ("Bananas", 1_500),
+      ("Hass avocados", 650),
+      ("Roma tomatoes", 560),
+      ("Limes", 480),
+      ("Jalapeño peppers", 85),
+      ("Iceberg lettuce", 75),
+      ("Yellow peaches", 7),
+    ] {
+      wanted[name] = count
+    }
+
+    expect counts_by_name(admin) == wanted
+  })
+}
+
 // ## A sitting at the form
 
 type Sitting {
