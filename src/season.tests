@@ -308,6 +308,68 @@ test "a count that's typed after Enter replaces the next row's" with scenarios, 
   })
 }
 
+// Returns the names on every page of the table, and leaves it at the page that has row `first`.
+fn names_in_order(tab: BrowserTab, first: Int) -> List<Text> {
+  names = column(tab, 1)
+  if not tab.is_enabled("Next page") { return names }
+  tab.click("Next page")
+  rest = column(tab, 1)
+  if first < names.size { tab.click("Previous page") }
+  names + rest
+}
+
+type ColumnSeed = Int where 0 <= it < 32
+
+test "going down the counts saves just what was typed, in any order or search" (seed: ColumnSeed)
+    with scenarios, test_tabs {
+  set_time_limit(5m)
+  play(() => {
+    admin = open_big_store()
+    tab = admin.open_tab("/produce/season")
+    saved = counts_by_name(admin)
+    var rng = random.new(seed), wanted = copy saved
+    heading = ["Item", "Was"][rng.below(2)]
+    for _ in 0..rng.below(3) { tab.click(heading) }
+
+    // Each search's rows, and a row that's near the end of a page or of them all.
+    (search, near) = [("", 24), ("", 35), ("e", 24), ("apples", 2), ("kale", 0)][rng.below(5)]
+    tab.type("Search", search)
+    wait(1s)
+    var row = max(0, near - rng.below(4))
+    names = names_in_order(tab, row)
+    select_count(tab, names[row])
+    for _ in 0..6 {
+      if rng.below(4) > 0 {
+        count = rng.below(1_000)
+        press_keys(tab, "{count}")
+        wanted[names[row]] = count
+      }
+
+      tab.press(["enter", "enter", "shift+enter"][rng.below(3)])
+      row = min(row + 1, names.size - 1)
+      expect tab.is_focused("{names[row]} sold a week") and counts_by_name(admin) == saved
+    }
+
+    tab.click("Save counts")
+    expect counts_by_name(admin) == wanted
+  })
+}
+
+test "a count stays selected if someone else changes it before it's typed over"
+    with scenarios, test_tabs {
+  play(() => {
+    sue = open_store()
+    tab = sue.open_tab("/produce/season")
+    select_count(tab, "Bananas")
+    press_keys(tab, "400\n")
+    count = WeeklySales(each(301, 900, 1))
+    change_item(sue, "Avocados", it => { it.weekly_sales = count })
+    expect becomes_true(15s, () => tab.value("Avocados sold a week") == "{count}")
+    press_keys(tab, "650")
+    expect tab.value("Avocados sold a week") == "650"
+  })
+}
+
 // ## A sitting at the form
 
 type Sitting {
