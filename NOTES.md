@@ -11,6 +11,7 @@ The produce list:
 - Only a supervisor or an admin changes an item, a code or a count.
 - No two items have the same code or the same name, so a code rings up one thing and a prompt has one right answer.
 - Nobody's save overwrites a change that they haven't seen. New counts are saved together or not at all.
+- Going down a season's counts with Enter saves exactly the numbers that I typed.
 
 Practice:
 - An item is known when my last two answers for it match its current code.
@@ -50,6 +51,7 @@ Checks:
 - Cashiers can look up every code and count under My progress.
 - "Lately rung up as" goes by a cashier's last two answers for an item, and today's codes.
 - The team is the cashiers who have accepted their invitation and aren't disabled. Supervisors can practice, but aren't in it.
+- On New season, Enter selects the next row's count, in the table's order and search, and on to the next page. On the very last row it selects that count again. It never saves from a count or the search box, even with Shift held. If someone else's change replaces the count that the cursor is in, the new one is selected.
 - A season's counts stay on the supervisor's device until they're saved or canceled, and come back when that supervisor next opens the form. An item that's removed while the form is open drops out of it. If one that they'd counted is removed while it's closed, their counts are only listed, to copy.
 - A pasted row updates the item that has its name, or adds one. A paste removes nothing, and one bad row stops all of it.
 - A paste's columns are the name, the code and the count, unless its first line is a heading that gives another order. A heading has no digits, one column with the word Name, and another with Code or PLU. Any other first line is read as a row.

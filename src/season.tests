@@ -318,6 +318,8 @@ fn names_in_order(tab: BrowserTab, first: Int) -> List<Text> {
   names + rest
 }
 
+const enters: List<Text> = ["enter", "enter", "shift+enter"]
+
 type ColumnSeed = Int where 0 <= it < 32
 
 test "going down the counts saves just what was typed, in any order or search" (seed: ColumnSeed)
@@ -334,6 +336,7 @@ test "going down the counts saves just what was typed, in any order or search" (
     // Each search's rows, and a row that's near the end of a page or of them all.
     (search, near) = [("", 24), ("", 35), ("e", 24), ("apples", 2), ("kale", 0)][rng.below(5)]
     tab.type("Search", search)
+    tab.press(enters[rng.below(enters.size)])
     wait(1s)
     var row = max(0, near - rng.below(4))
     names = names_in_order(tab, row)
@@ -345,7 +348,7 @@ test "going down the counts saves just what was typed, in any order or search" (
         wanted[names[row]] = count
       }
 
-      tab.press(["enter", "enter", "shift+enter"][rng.below(3)])
+      tab.press(enters[rng.below(enters.size)])
       row = min(row + 1, names.size - 1)
       expect tab.is_focused("{names[row]} sold a week") and counts_by_name(admin) == saved
     }

@@ -1,4 +1,5 @@
 // Where a supervisor enters a new season's counts, and sees what they'll do before saving them.
+import browser
 import drafts
 import editing { Draft }
 import router
@@ -135,13 +136,23 @@ view CountsTable(
   live table = data_table.table(items, row => row.id, @columns)
 
   // Enter goes down the column, as in a spreadsheet, and doesn't save a list that's half entered.
-  fn focus_below(id: Str) {
-    index = @table.page.find_where(row => row.id == id) else return
-    if @table.page.get(index + 1) is some(below) { Window.focus("count-{below.id}") }
+  fn go_down_from(id: Str) {
+    rows = @table.matching_rows()
+    index = rows.find_where(it => it.id == id) else return
+    next = rows.get(index + 1)?.id else id
+    if not @table.page.any(row => row.id == next) {
+      @table.show(@table.shown_query.with_page(@table.page_number + 1))
+    }
+
+    Window.focus(field_id(next))
+    await next_draw()
+    select_count(next)
   }
 
   // Enter in the search box would otherwise save the counts.
-  <div class="search" on.keydown.enter.prevent={}><data_table.Search table={@table}/></div>
+  <div class="search" on.keydown={if event.key == "Enter" { event.prevent_default() }}>
+    <data_table.Search table={@table}/>
+  </div>
   <data_table.Table table={@table} label="Counts" empty="There's no produce on the list yet.">
     view cell(row, field) {
       place = planned.find_where(it => it.id == row.id) else return
@@ -150,13 +161,10 @@ view CountsTable(
         "weekly_sales" => "{row.weekly_sales.with_commas()}"
         "count" => {
           if @draft.lines.find_where(it => it.item_id.text() == row.id) is some(line) {
-            <input
-              id="count-{row.id}"
-              class="count"
-              inputmode="numeric"
-              aria-label="{row.name} sold a week"
-              value={edit @draft.lines[line].weekly_sales}
-              on.keydown.enter.prevent={focus_below(row.id)}
+            <CountField
+              item={row}
+              count={edit @draft.lines[line].weekly_sales}
+              on.enter={await go_down_from(row.id)}
             />
           }
         }
@@ -170,6 +178,42 @@ view CountsTable(
   if has_pressed_save {
     <CountsOutOfView items={items} in_view={@table.page.map(it => it.id)} draft={edit @draft}/>
   }
+}
+
+fn field_id(item_id: Str) -> HtmlName { "count-{item_id}" }
+
+// Selects an item's count if the cursor is in it, so that typing replaces it.
+fn select_count(item_id: Str) {
+  if document.active_element?.as<HTMLInputElement>() is some(field)
+      and field.id == field_id(item_id) {
+    field.select()
+  }
+}
+
+view CountField(item: Listed, edit count: Draft<WeeklySales>, on.enter) {
+  live saved = item.weekly_sales
+
+  // The form puts someone else's new count in the field, which would leave the cursor after it.
+  task select_their_count {
+    restart on @saved
+
+    await sleep(1ms)
+    if @count.value() == @saved { select_count(item.id) }
+  }
+
+  // `on.keydown.enter` isn't run while Shift is held, and the form would then be sent.
+  <input
+    id={field_id(item.id)}
+    class="count"
+    inputmode="numeric"
+    aria-label="{item.name} sold a week"
+    value={edit @count}
+    on.keydown={
+      if event.key != "Enter" { return }
+      event.prevent_default()
+      on.enter()
+    }
+  />
 }
 
 // A count that someone else has changed too is asked about at its field. Without one, the question
