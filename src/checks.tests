@@ -8,7 +8,7 @@ import ./account { joined, signed_in }
 import ./drill { Feedback, Prompt, prompt_of, type_codes }
 import ./main { play }
 import ./people { invited }
-import ./produce { change_item, column }
+import ./produce { change_item, column, open_small_store }
 import ./progress
 import ./state { Answer, Item, State }
 import ./learning
@@ -243,10 +243,7 @@ test "nobody can take a check early by forging its prompt" with scenarios {
 // Returns Sue and Ann, who has learned the whole list at 09:00 on day 1, and passed a check on each
 // item at 16:00 on day 2. So her waits end at 16:00 on day 5.
 fn second_day() -> (TestClient, TestClient) {
-  (sue, ann) = (invited("sue", :supervisor).0, joined("ann"))
-  sue.send(Server.produce.add(Details { name: "Bananas", code: "4011", weekly_sales: 500 }))
-  sue.send(Server.produce.add(Details { name: "Limes", code: "4048", weekly_sales: 300 }))
-  sue.send(Server.produce.add(Details { name: "Lemons", code: "4053", weekly_sales: 200 }))
+  (sue, ann) = (open_small_store(), joined("ann"))
   _ = type_codes(ann, top_three + top_three)
   pass_all_three(ann, 2, "16:00")
   (sue, ann)

@@ -6,7 +6,8 @@ import ../share/item { Details }
 import ./account { joined }
 import ./checks { first_day, go_to }
 import ./main { play }
-import ./produce { change_item, item_named, open_store }
+import ./produce { change_item, item_named, open_small_store, open_store }
+import ./season { press_keys }
 
 pub fn prompt_of(cashier: TestClient) -> Prompt {
   cashier.send(Server.drill.current()).prompt else panic("there's no produce")
@@ -269,6 +270,65 @@ test "a cashier who comes before the produce is told to wait" with scenarios, te
     expect tab.is_visible("There's nothing to practice yet") and not tab.is_visible("Enter produce")
     _ = open_store()
     expect becomes_true(15s, () => asked_on(tab) == "Bananas")
+  })
+}
+
+// ## Pressing twice
+
+fn outcomes(cashier: TestClient) -> List<(Text, Outcome)> {
+  cashier.send(Server.drill.current()).receipt.reversed().map(it => (it.name, it.outcome))
+}
+
+// Returns a point in the window. `across` and `down` are fractions of the target's size.
+fn spot_in(tab: BrowserTab, target: Str, across: F64 = 0.5, down: F64 = 0.5) -> (F64, F64) {
+  box = tab.bounding_box(target)
+  (box.x + box.width * across, box.y + box.height * down)
+}
+
+// Presses whatever is at that point of the window by now.
+fn press_at(tab: BrowserTab, spot: (F64, F64), by_finger: Bool) {
+  page = tab.bounding_box(css("html"))
+  (x, y) = (spot.0 - page.x, spot.1 - page.y)
+  if by_finger {
+    tab.finger_down(css("html"), x, y)
+    tab.finger_up()
+  } else {
+    tab.point_at(css("html"), x, y)
+    tab.pointer_down()
+    tab.pointer_up()
+  }
+}
+
+test "a code that's typed after a double click on Next item counts" with scenarios, test_tabs {
+  play(() => {
+    (_, ann) = (open_small_store(), joined("ann"))
+    tab = ann.open_tab("/")
+    press_keys(tab, "9\n")
+    wait(2s)
+    _ = tab.bounding_box("Next item")  // Only Chromium knows what the second click lands on.
+    tab.double_click("Next item")
+    press_keys(tab, "4048\n")
+    expect outcomes(ann) == [("Bananas", :no_such_code), ("Limes", :right)]
+  })
+}
+
+test "a second tap on Next item does nothing, but a later I don't know is a miss"
+    with scenarios, test_tabs {
+  play(() => {
+    (_, ann) = (open_small_store(), joined("ann"))
+    tab = ann.open_tab("/")
+    tab.resize(390, 844)
+    for key in ["9", "Enter"] { tab.tap(key) }
+    wait(2s)
+    spot = spot_in(tab, "Next item")
+    press_at(tab, spot, by_finger: true)
+    wait(600ms)
+    press_at(tab, spot, by_finger: true)
+    expect outcomes(ann) == [("Bananas", :no_such_code)]
+    expect asked_on(tab) == "Limes" and tab.value("Code") == ""
+    wait(2s)
+    tab.tap("I don't know")
+    expect outcomes(ann) == [("Bananas", :no_such_code), ("Limes", :passed)]
   })
 }
 

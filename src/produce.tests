@@ -16,6 +16,15 @@ pub fn open_store() -> TestClient {
   sue
 }
 
+// Returns Sue, who has entered three items that sell 1,000 a week in all.
+pub fn open_small_store() -> TestClient {
+  sue = invited("sue", :supervisor).0
+  sue.send(Server.produce.add(Details { name: "Bananas", code: "4011", weekly_sales: 500 }))
+  sue.send(Server.produce.add(Details { name: "Limes", code: "4048", weekly_sales: 300 }))
+  sue.send(Server.produce.add(Details { name: "Lemons", code: "4053", weekly_sales: 200 }))
+  sue
+}
+
 pub fn item_named(client: TestClient, name: Str) -> Listed {
   copy (client.send(Server.produce.list()).first_where(it => it.name == name)
     else panic("not listed"))
