@@ -1,4 +1,5 @@
 import calls { Seen }
+import random
 import tasks
 import test_tabs { BrowserTab, css }
 import server/scenarios { TestClient, anonymous, becomes_true, kill, start, wait }
@@ -329,6 +330,56 @@ test "a second tap on Next item does nothing, but a later I don't know is a miss
     wait(2s)
     tab.tap("I don't know")
     expect outcomes(ann) == [("Bananas", :no_such_code), ("Limes", :passed)]
+  })
+}
+
+const screen_sizes: List<(Int, Int)> = [(1_280, 800), (390, 844), (320, 500), (667, 320)]
+
+type PressSeed = Int where 0 <= it < 24
+
+test "a press that brings a new prompt can be repeated for a second, to no effect" (seed: PressSeed)
+    with scenarios, test_tabs {
+  set_time_limit(5m)
+  play(() => {
+    (sue, ann) = (open_small_store(), joined("ann"))
+    (tab, (width, height)) = (ann.open_tab("/"), screen_sizes[seed % screen_sizes.size])
+    tab.resize(width, height)
+
+    // "I don't know" brings a prompt too, if it isn't counted.
+    button = if seed % 3 == 2 { "I don't know" } else { "Next item" }
+    press_keys(tab, if button == "Next item" { "9\n" } else { "9" })
+    change_item(sue, "Lemons", it => { it.weekly_sales = 900 })
+    wait(3s)
+    before = outcomes(ann)
+
+    var rng = random.new(seed)
+    (by_finger, places) = (rng.below(2) == 0, [0.1, 0.5, 0.9])
+    tab.hover(button)
+    spot = spot_in(tab, button, places[rng.below(3)], places[rng.below(3)])
+    press_at(tab, spot, by_finger)
+    for _ in 0..=rng.below(2) {
+      wait([0ms, 150ms, 450ms][rng.below(3)])
+      press_at(tab, spot, by_finger)
+      expect outcomes(ann) == before and asked_on(tab) == "Lemons"
+      expect tab.is_focused("Code") and tab.value("Code") == ""
+    }
+
+    press_keys(tab, "4053\n")
+    expect outcomes(ann) == before + [("Lemons", :right)]
+  })
+}
+
+test "the keypad works at once after Next item" with scenarios, test_tabs {
+  play(() => {
+    (_, ann) = (open_small_store(), joined("ann"))
+    tab = ann.open_tab("/")
+    tab.resize(390, 844)
+    keys = ["4", "0", "4", "8", "Enter"].map(key => spot_in(tab, key))
+    press_keys(tab, "9\n")
+    wait(2s)
+    tab.tap("Next item")
+    for key in keys { press_at(tab, key, by_finger: true) }
+    expect outcomes(ann) == [("Bananas", :no_such_code), ("Limes", :right)]
   })
 }
 
