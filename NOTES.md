@@ -44,6 +44,7 @@ Checks:
 - An item is kept while it's known, has passed a check in that run, and is less than 7 days past the end of its wait, which is 7 days and 8 hours after its check falls due. The kept share is the kept items' sales divided by all sales. An item with a count of 0 shows no date and still lapses, but can pass a check in review.
 - Coverage and the kept share needn't resist cheating, and answers aren't limited.
 - After a miss, the till shows the right code. Something that isn't a code at all, such as a blank, isn't an answer.
+- For a second after "Next item" is clicked or tapped, a press where that button was does nothing, and the cursor stays in the code field. The keyboard and the rest of the keypad work at once. The same goes for "I don't know", if a new prompt follows it with no correction.
 - A prompt follows changes to the list until the cashier starts typing. If such a change has put another item first when they submit it, the answer isn't counted, and they're told so.
 - A check that falls due doesn't take the place of a prompt that's on the till, even before the cashier starts typing, since they may have read it. That prompt still counts, and the check comes after it.
 - If the server's clock is set back, what's due and what's kept go back with it. A check that's on the till then isn't counted if it's no longer due.

@@ -3,6 +3,7 @@ import icons { Icon }
 import ../../share/item { Code, max_code_size }
 import ../../src/drill { Feedback, Prompt }
 import ./item_label { Picture }
+import ./press_guard { PressGuard, Spot, spot_of }
 
 // What the till says about the last answer.
 type Reply = answered(Feedback) | not_counted(reason: Text)
@@ -32,7 +33,13 @@ pub view Till(next: Prompt, list_stamp: u32) {
   var reply: Reply? = none
   var last_shown: Shown? = none
   live shown = to_show(@last_shown, Shown { prompt: next, list_stamp })
+  var pressed: Spot? = none  // the button that has just brought a new prompt
   live prompt = @held else @shown.prompt
+  live miss = if @reply is some(:answered(feedback)) and is_miss(feedback) {
+    feedback
+  } else {
+    none
+  }
 
   task remember_what_is_shown {
     restart on @shown, @last_shown
@@ -53,8 +60,11 @@ pub view Till(next: Prompt, list_stamp: u32) {
 
   <section class="till card" aria-label="Till">
     <div class="till-note" role="status"><Note reply={@reply}/></div>
-    if @reply is some(:answered(feedback)) and is_miss(feedback) {
-      <Correction feedback={feedback} on.next={(@last_shown, @reply) = (none, none)}/>
+    if @miss is some(feedback) {
+      <Correction
+        feedback={feedback}
+        on.next={(@last_shown, @reply, @pressed) = (none, none, value)}
+      />
     } else {
       <CodeEntry
         key="{@prompt.number} {@prompt.item_id} {@prompt.name}"
@@ -62,8 +72,13 @@ pub view Till(next: Prompt, list_stamp: u32) {
         is_check={@prompt.is_check}
         on.begin={@held = @prompt}
         on.answer={await submit(value)}
+        on.pass={
+          await submit(none)
+          if @miss is none { @pressed = value }
+        }
       />
     }
+    <PressGuard spot={edit @pressed}/>
   </section>
 }
 
@@ -93,7 +108,7 @@ view Verdict(feedback: Feedback) {
   }
 }
 
-view CodeEntry(name: Str, is_check: Bool, on.begin, on.answer: Code?) {
+view CodeEntry(name: Str, is_check: Bool, on.begin, on.answer: Code, on.pass: Spot?) {
   var typed = ""
   var problem = ""
 
@@ -136,7 +151,9 @@ view CodeEntry(name: Str, is_check: Bool, on.begin, on.answer: Code?) {
       on.digit={if @typed.size < max_code_size { set_typed("{@typed}{value}") }}
       on.clear={set_typed("")}
     />
-    <button type="button" class="ghost" on.click={await on.answer(none)}>"I don't know"</button>
+    <button type="button" class="ghost" on.click={await on.pass(spot_of(event))}>
+      "I don't know"
+    </button>
   </form>
 }
 
@@ -152,7 +169,7 @@ view Keypad(on.digit: Int, on.clear) {
   </div>
 }
 
-view Correction(feedback: Feedback, on.next) {
+view Correction(feedback: Feedback, on.next: Spot?) {
   live typed = feedback.typed else ""
 
   <div class="correction">
@@ -174,7 +191,12 @@ view Correction(feedback: Feedback, on.next) {
       <h2>{feedback.name}</h2>
       <p class="code">{feedback.code}</p>
     </div>
-    <button class="primary" autofocus aria-describedby="mistake right-code" on.click={on.next()}>
+    <button
+      class="primary"
+      autofocus
+      aria-describedby="mistake right-code"
+      on.click={on.next(spot_of(event))}
+    >
       "Next item"
     </button>
   </div>

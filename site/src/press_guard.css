@@ -1,0 +1,1 @@
+.press-guard { position: fixed; z-index: 100 }
