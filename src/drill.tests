@@ -5,7 +5,7 @@ import test_tabs { BrowserTab, css }
 import server/scenarios { TestClient, anonymous, becomes_true, kill, start, wait }
 import ../share/item { Details }
 import ./account { joined }
-import ./checks { first_day, go_to }
+import ./checks { first_day, go_to, top_three }
 import ./main { play }
 import ./produce { change_item, item_named, open_small_store, open_store }
 import ./season { press_keys }
@@ -142,6 +142,11 @@ fn ring_up(tab: BrowserTab, code: Str) {
 
 fn asked_on(tab: BrowserTab) -> Text { tab.texts(css("#prompt")).join("") }
 
+// The cashier's last few answers, with the oldest first.
+fn outcomes(cashier: TestClient) -> List<(Text, Outcome)> {
+  cashier.send(Server.drill.current()).receipt.reversed().map(it => (it.name, it.outcome))
+}
+
 test "a cashier learns the best sellers, and sees their coverage grow" with scenarios, test_tabs {
   play(() => {
     (_, tab) = (open_store(), joined("ann").open_tab("/"))
@@ -274,11 +279,45 @@ test "a cashier who comes before the produce is told to wait" with scenarios, te
   })
 }
 
-// ## Pressing twice
+// ## A list that changes under a prompt
 
-fn outcomes(cashier: TestClient) -> List<(Text, Outcome)> {
-  cashier.send(Server.drill.current()).receipt.reversed().map(it => (it.name, it.outcome))
+// Returns Sue, and Ann, who knows all three items of the small store.
+pub fn knows_all_three() -> (TestClient, TestClient) {
+  (sue, ann) = (open_small_store(), joined("ann"))
+  _ = type_codes(ann, top_three + top_three)
+  (sue, ann)
 }
+
+const kiwis = Details { name: "Kiwis", code: "4030", weekly_sales: 400 }
+const not_counted = "The produce list has just changed, so that answer wasn't counted."
+
+test "a prompt stays when a new item comes first, and its answer isn't counted"
+    with scenarios, test_tabs {
+  play(() => {
+    (sue, ann) = knows_all_three()
+    tab = ann.open_tab("/")
+    expect asked_on(tab) == "Bananas"
+    sue.send(Server.produce.add(kiwis))
+    expect becomes_true(15s, () => tab.is_visible("71.4% of produce sales you could ring up"))
+    expect asked_on(tab) == "Bananas" and tab.texts(css(".to-learn .item-label")) == ["Kiwis"]
+    expect asked_on(ann.open_tab("/")) == "Kiwis"
+    press_keys(tab, "4011\n")
+    expect tab.is_visible(not_counted) and prompt_of(ann).number == 7 and asked_on(tab) == "Kiwis"
+  })
+}
+
+test "a prompt still counts after a change that leaves it first" with scenarios, test_tabs {
+  play(() => {
+    (sue, ann) = knows_all_three()
+    tab = ann.open_tab("/")
+    change_item(sue, "Lemons", it => { it.weekly_sales = 250 })
+    wait(3s)
+    press_keys(tab, "4011\n")
+    expect tab.is_visible("Bananas: right.") and prompt_of(ann).number == 8
+  })
+}
+
+// ## Pressing twice
 
 // Returns a point in the window. `across` and `down` are fractions of the target's size.
 fn spot_in(tab: BrowserTab, target: Str, across: F64 = 0.5, down: F64 = 0.5) -> (F64, F64) {
