@@ -3,7 +3,7 @@ import random
 import tasks
 import test_tabs { BrowserTab, css }
 import server/scenarios { TestClient, anonymous, becomes_true, kill, start, wait }
-import ../share/item { Details }
+import ../share/item { Details, ItemName, WeeklySales }
 import ./account { joined }
 import ./checks { first_day, go_to, top_three }
 import ./main { play }
@@ -315,6 +315,68 @@ test "a prompt still counts after a change that leaves it first" with scenarios,
     press_keys(tab, "4011\n")
     expect tab.is_visible("Bananas: right.") and prompt_of(ann).number == 8
   })
+}
+
+type Place = Int where 0 <= it < 3
+type Sales = Int where 0 <= it <= 9  // in hundreds
+
+type ListChange =
+  | add(Sales)
+  | recount(Place, Sales)
+  | rename(Place)
+  | recode(Place)
+  | remove(Place)
+  | remove_all
+
+type ListChanges = List<ListChange> where it.size <= 4
+
+// `step` makes each new name and code unique.
+fn make_change(sue: TestClient, change: ListChange, step: Int) {
+  items = sue.send(Server.produce.list())
+  (name, code) = (ItemName.of("Item {step}") else never, Code.of("{step}") else never)
+  match change {
+    :add(sales) => sue.send(Server.produce.add(Details { name, code, weekly_sales: sales * 100 }))
+    :recount(at, sales) if at < items.size => {
+      change_item(sue, items[at].name, it => { it.weekly_sales = sales * 100 })
+    }
+    :rename(at) if at < items.size => change_item(sue, items[at].name, it => { it.name = name })
+    :recode(at) if at < items.size => change_item(sue, items[at].name, it => { it.code = code })
+    :remove(at) if at < items.size => sue.send(Server.produce.remove(Seen.of(items[at])))
+    :remove_all => for it in items { sue.send(Server.produce.remove(Seen.of(it))) }
+    else => {}
+  }
+}
+
+// Ann reads Bananas, and the list changes before or after her first digits.
+fn answer_after(changes: [ListChange], digits_before: Int) {
+  (sue, ann) = (open_small_store(), joined("ann"))
+  (tab, read) = (ann.open_tab("/"), prompt_of(ann))
+  press_keys(tab, "4011"[..digits_before])
+  for step, change in changes {
+    make_change(sue, change, step)
+    wait(3s)
+    expect asked_on(tab) == "Bananas"
+  }
+
+  first = ann.send(Server.drill.current()).prompt
+  press_keys(tab, "{"4011"[digits_before..]}\n")
+  if first?.item_id == read.item_id and first?.name == "Bananas" {
+    is_right = item_named(sue, "Bananas").code == "4011"
+    expect outcomes(ann) == [("Bananas", if is_right { :right } else { :no_such_code })]
+  } else {
+    expect outcomes(ann).is_empty() and tab.is_visible(not_counted)
+    expect asked_on(tab) == (first?.name else "")
+  }
+}
+
+test "an answer is only saved against the item that was read" (changes: ListChanges)
+    with scenarios, test_tabs {
+  set_time_limit(5m)
+  play(() => answer_after(changes, digits_before: each(0, 2)))
+}
+
+test "a prompt stays even while the list is empty" with scenarios, test_tabs {
+  play(() => answer_after(each([:remove_all], [:remove_all, :add(4)]), digits_before: each(0, 2)))
 }
 
 // ## Pressing twice
