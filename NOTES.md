@@ -18,6 +18,7 @@ Practice:
 - My coverage is the weekly sales of the items that I know, divided by all weekly sales.
 - I'm given the best sellers that are unknown or due first. While there's one of those, I'm never given a known item that isn't due.
 - A wrong code shows me what the customer would have been charged for.
+- An answer is only saved against the item that I was shown.
 - Submitting one prompt twice counts once. The first answer stands.
 - Nobody can answer for me, and nobody can change or remove an answer, not even I.
 - When the counts change, everyone's coverage and practice order change with them, and nobody loses an answer.
@@ -45,8 +46,8 @@ Checks:
 - Coverage and the kept share needn't resist cheating, and answers aren't limited.
 - After a miss, the till shows the right code. Something that isn't a code at all, such as a blank, isn't an answer.
 - For a second after "Next item" is clicked or tapped, a press where that button was does nothing, and the cursor stays in the code field. The keyboard and the rest of the keypad work at once. The same goes for "I don't know", if a new prompt follows it with no correction.
-- A prompt follows changes to the list until the cashier starts typing. If such a change has put another item first when they submit it, the answer isn't counted, and they're told so.
-- A check that falls due doesn't take the place of a prompt that's on the till, even before the cashier starts typing, since they may have read it. That prompt still counts, and the check comes after it.
+- A change to the list never replaces a prompt that's on the till, even if it empties the list. If it has put another item first, or renamed or removed this one, the answer isn't counted, the cashier is told so, and the new prompt follows. Their figures and lists change at once, and reloading Practice or coming back to it gives the new order.
+- A check that falls due doesn't replace a prompt that's on the till either. That prompt still counts, and the check comes after it.
 - If the server's clock is set back, what's due and what's kept go back with it. A check that's on the till then isn't counted if it's no longer due.
 - Renaming an item keeps its answers. Changing its code and changing it back does too. Removing it and adding it again doesn't.
 - Cashiers can look up every code and count under My progress.

@@ -2,7 +2,6 @@
 part proofs/drill
 
 import calls
-import fnv
 import server/backend { Now, Tx, User }
 import server/private_rows { Private }
 import ../share/item { Code }
@@ -27,7 +26,6 @@ pub data ReceiptLine { key number: Size, name: Text, outcome: Outcome }
 // This has no codes in it, since they would give the answers away.
 pub data Drill {
   prompt: Prompt?,  // This is none while the produce list is empty.
-  list_stamp: u32,  // By this, the till can tell a change to the list from a check falling due.
   coverage: Coverage,
   retention: Retention,
   to_learn: List<Unlearned>,
@@ -72,7 +70,6 @@ export query current(user: User, db: State, now: Now) -> Drill {
   Drill {
     prompt: learning.next_card(cards, answered, now)
       .map(next => prompt_for(cards, next, answered, now)),
-    list_stamp: list_stamp(cards),
     coverage: learning.coverage(cards),
     retention: learning.retention(cards, now),
     to_learn: unknown.map(unlearned),
@@ -208,11 +205,6 @@ fn prompt_for(cards: [Card], next: Size, answered: Size, now: Moment) -> Prompt 
     is_check: card.is_due(now),
     until: learning.next_check(cards, now),
   }
-}
-
-fn list_stamp(cards: [Card]) -> u32 {
-  lines = cards.map(it => "{it.item.id} {it.item.code} {it.item.weekly_sales} {it.item.name}")
-  fnv.hash_32(lines.join("\n"))
 }
 
 fn unlearned(card: Card) -> Unlearned {

@@ -254,15 +254,15 @@ test "a prompt that's answered in two tabs counts once" with scenarios, test_tab
   })
 }
 
-test "a prompt follows new counts, but never changes under someone who is typing"
+test "new counts don't change a prompt, whether or not its cashier is typing"
     with scenarios, test_tabs {
   play(() => {
     (sue, ann) = (open_store(), joined("ann"))
     (typing, idle) = (ann.open_tab("/"), joined("bo").open_tab("/"))
     typing.type("Code", "4011")
     change_item(sue, "Garlic", it => { it.weekly_sales = 900 })
-    expect becomes_true(15s, () => asked_on(idle) == "Garlic")
-    expect asked_on(typing) == "Bananas"
+    expect becomes_true(15s, () => idle.texts(css(".to-learn .item-label"))[0] == "Garlic")
+    expect asked_on(idle) == "Bananas" and asked_on(typing) == "Bananas"
     typing.click("Enter")
     expect typing.is_visible("The produce list has just changed, so that answer wasn't counted.")
     expect asked_on(typing) == "Garlic" and typing.value("Code") == ""
@@ -377,6 +377,23 @@ test "an answer is only saved against the item that was read" (changes: ListChan
 
 test "a prompt stays even while the list is empty" with scenarios, test_tabs {
   play(() => answer_after(each([:remove_all], [:remove_all, :add(4)]), digits_before: each(0, 2)))
+}
+
+test "opening Practice afresh gives the new order" with scenarios, test_tabs {
+  play(() => {
+    (sue, ann) = knows_all_three()
+    tab = ann.open_tab("/")
+    sue.send(Server.produce.add(kiwis))
+    wait(3s)
+    if each(true, false) {
+      tab.reload()
+    } else {
+      tab.click("My progress")
+      if each(true, false) { tab.click("Practice") } else { tab.back() }
+    }
+
+    expect asked_on(tab) == "Kiwis"
+  })
 }
 
 // ## Pressing twice
@@ -553,7 +570,7 @@ test "a check that falls due comes after the prompt that's on the till" with sce
   })
 }
 
-test "a prompt that a check waits behind still follows the list, and other tabs"
+test "a prompt that a check waits behind outlasts a new name, but follows other tabs"
     with scenarios, test_tabs {
   play(() => {
     (sue, ann) = first_day()
@@ -562,7 +579,9 @@ test "a prompt that a check waits behind still follows the list, and other tabs"
     expect becomes_true(15s, () => tab.is_visible("3 checks due")) and asked_on(tab) == "Kiwis"
     if each(true, false) {
       change_item(sue, "Kiwis", it => { it.name = "Gold kiwis" })
-      expect becomes_true(15s, () => asked_on(tab) == "Bananas")
+      expect becomes_true(15s, () => tab.is_visible("Gold kiwis")) and asked_on(tab) == "Kiwis"
+      ring_up(tab, "4030")
+      expect tab.is_visible(not_counted) and asked_on(tab) == "Bananas"
     } else {
       _ = type_codes(ann, ["4011"])
       expect becomes_true(15s, () => asked_on(tab) == "Limes")

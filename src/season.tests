@@ -38,8 +38,10 @@ test "new counts change everyone's coverage and practice order" with scenarios, 
     expect column(office, 1) == ["Garlic", "Avocados", "Bananas", "Limes"]
     expect becomes_true(15s, () => till.is_visible("10% of produce sales you could ring up"))
     expect till.texts(css(".to-learn .item-label")) == ["Garlic", "Avocados", "Limes"]
-    expect till.texts(css("#prompt")) == ["Garlic"]
     expect till.has_text(css(".season-note"), "Winter")
+    expect till.texts(css("#prompt")) == ["Avocados"]
+    till.reload()
+    expect till.texts(css("#prompt")) == ["Garlic"]
 
     kill()
     start([])

@@ -1,4 +1,5 @@
 .practice { display: grid; grid-template-columns: minmax(0, 1fr); gap: 1rem }
+.practice:empty { display: none }
 section { display: grid; gap: 0.4rem; align-content: start; margin: 0; padding: 0; border: 0 }
 section > *, section > :global(.bar), section > :global(.season-note), section > :global(.kept-meaning) { margin: 0 }
 h2 { font-size: 1rem }

@@ -12,19 +12,23 @@ import ./till { Till }
 view PracticeScreen() at "/" in Shell {
   live current = await Server.drill.current()
   live is_supervisor = await Server.account.is_supervisor()
+  live has_produce = @current.prompt is not none
 
   <title>"Practice"</title>
   <main class="flow">
     <h1 class="sr-only">"Practice"</h1>
-    if @current.prompt is some(prompt) {
-      <div class="practice">
-        <CoverageMeter current={@current}/>
-        <Till next={prompt} list_stamp={@current.list_stamp}/>
+    <div class="practice">
+      if @has_produce { <CoverageMeter current={@current}/> }
+
+      // A prompt stays on the till even if the list is emptied.
+      <Till next={@current.prompt}/>
+      if @has_produce {
         <section><KeptMeaning/><SeasonNote/></section>
         <ToLearn current={@current}/>
         <Receipt lines={@current.receipt}/>
-      </div>
-    } else {
+      }
+    </div>
+    if not @has_produce {
       <div class="empty">
         <h2>"There's nothing to practice yet"</h2>
         if @is_supervisor {

@@ -10,31 +10,25 @@ type Reply = answered(Feedback) | not_counted(reason: Text)
 
 fn is_miss(feedback: Feedback) -> Bool { feedback.outcome is not (:right | :learned | :remembered) }
 
-// A prompt on the till, and the list that it came from.
-data Shown { prompt: Prompt, list_stamp: u32 }
+fn asks_the_same(a: Prompt, b: Prompt) -> Bool { (a.item_id, a.name) == (b.item_id, b.name) }
 
-// With the same answers and the same list, only a check that falls due can put another item first.
-// The cashier may have read the prompt and be looking at the keys, so that check waits its turn.
-fn to_show(shown: Shown?, latest: Shown) -> Shown {
-  if shown is some(it)
-      and it.list_stamp == latest.list_stamp
-      and it.prompt.number == latest.prompt.number
-      and it.prompt.item_id != latest.prompt.item_id {
-    return it
-  }
-
-  latest
+// The cashier may have read the prompt and be looking at the keys, so neither a change to the list
+// nor a check that falls due replaces it. The server then says whether it still counts.
+fn to_show(shown: Prompt?, latest: Prompt?) -> Prompt? {
+  read = shown else return latest
+  next = latest else return read
+  if next.number == read.number and not asks_the_same(next, read) { read } else { next }
 }
 
-pub view Till(next: Prompt, list_stamp: u32) {
-  // Once someone starts typing, their prompt stays, even if new counts put another item first.
-  // Otherwise they could be marked on a name that they never read.
+// `next` is none while the produce list is empty.
+pub view Till(next: Prompt?) {
+  // Once someone starts typing, their prompt stays, even if it's answered in another tab.
   var held: Prompt? = none
   var reply: Reply? = none
-  var last_shown: Shown? = none
-  live shown = to_show(@last_shown, Shown { prompt: next, list_stamp })
+  var last_shown: Prompt? = next
   var pressed: Spot? = none  // the button that has just brought a new prompt
-  live prompt = @held else @shown.prompt
+  live shown = to_show(@last_shown, next)
+  live prompt = if @held is none { @shown } else { @held }
   live miss = if @reply is some(:answered(feedback)) and is_miss(feedback) {
     feedback
   } else {
@@ -47,39 +41,47 @@ pub view Till(next: Prompt, list_stamp: u32) {
     @last_shown = @shown
   }
 
-  fn submit(typed: Code?) {
-    @held = @prompt
-    feedback = await Server.drill.answer(@prompt, typed) catch refusal {
+  // The next prompt hasn't been read yet, so it can be the latest.
+  fn go_on(take last_reply: Reply?) { (@held, @last_shown, @reply) = (none, none, last_reply) }
+
+  fn submit(asked: Prompt, typed: Code?) {
+    @held = asked
+    feedback = await Server.drill.answer(asked, typed) catch refusal {
       if refusal.code != "not_due" { fail refusal }
-      (@held, @last_shown, @reply) = (none, none, :not_counted(refusal.message))
+      go_on(:not_counted(refusal.message))
       return
     }
 
-    (@held, @reply) = (none, :answered(feedback))
+    go_on(:answered(feedback))
   }
 
-  <section class="till card" aria-label="Till">
-    <div class="till-note" role="status"><Note reply={@reply}/></div>
-    if @miss is some(feedback) {
-      <Correction
-        feedback={feedback}
-        on.next={(@last_shown, @reply, @pressed) = (none, none, value)}
-      />
-    } else {
-      <CodeEntry
-        key="{@prompt.number} {@prompt.item_id} {@prompt.name}"
-        name={@prompt.name}
-        is_check={@prompt.is_check}
-        on.begin={@held = @prompt}
-        on.answer={await submit(value)}
-        on.pass={
-          await submit(none)
-          if @miss is none { @pressed = value }
-        }
-      />
-    }
-    <PressGuard spot={edit @pressed}/>
-  </section>
+  if @prompt is not none or @reply is not none {
+    <section class="till card" aria-label="Till">
+      <div class="till-note" role="status"><Note reply={@reply}/></div>
+      if @miss is some(feedback) {
+        <Correction
+          feedback={feedback}
+          on.next={
+            go_on(none)
+            @pressed = value
+          }
+        />
+      } else if @prompt is some(prompt) {
+        <CodeEntry
+          key="{prompt.number} {prompt.item_id} {prompt.name}"
+          name={prompt.name}
+          is_check={prompt.is_check}
+          on.begin={@held = prompt}
+          on.answer={await submit(prompt, value)}
+          on.pass={
+            await submit(prompt, none)
+            if @miss is none { @pressed = value }
+          }
+        />
+      }
+      <PressGuard spot={edit @pressed}/>
+    </section>
+  }
 }
 
 view Note(reply: Reply?) {
