@@ -1,7 +1,9 @@
 import tasks
 import test_tabs { BrowserTab, css }
 import server/scenarios { TestClient, anonymous, wait }
+import ../share/percent
 import ./account { joined }
+import ./drill { knows_all_three }
 import ./main { play }
 import ./people { invited }
 
@@ -173,6 +175,11 @@ test "a cashier can't change the list" with scenarios, test_tabs {
 
 // ## Pasting a list
 
+fn coverage_of(cashier: TestClient) -> Text {
+  shown = cashier.send(Server.drill.current()).coverage
+  percent.text(shown.known_sales, shown.all_sales)
+}
+
 test "a new store starts from the common produce" with scenarios, test_tabs {
   play(() => {
     tab = invited("sue", :supervisor).0.open_tab("/produce")
@@ -240,6 +247,44 @@ test "the server refuses a whole paste that clashes, is stale, or is a cashier's
     expect ann.send(Server.produce.import_rows(Seen.of(items), [kale])) fails e
       and e.kind is :forbidden
     expect sue.send(Server.produce.list()) == items
+  })
+}
+
+test "a paste with its counts before its codes can't be saved unconfirmed"
+    with scenarios, test_tabs {
+  play(() => {
+    (sue, ann) = knows_all_three()
+    tab = sue.open_tab("/produce/import")
+    tab.type(css("textarea"), "Bananas, 600, 4011\nLimes, 350, 4048\nLemons, 150, 4053")
+    expect tab.is_disabled("Save list") and coverage_of(ann) == "100%"
+    expect tab.is_visible("3 codes change. Cashiers will have to learn those again.")
+
+    tab.type(css("textarea"), "Bananas, 4011, 600\nKiwis, 4030, 400")
+    expect tab.count(test_tabs.role(:checkbox)) == 0
+    tab.click("Save list")
+    expect coverage_of(ann) == "73.3%"
+  })
+}
+
+test "a paste has to be confirmed again once its code changes are different ones"
+    with scenarios, test_tabs {
+  play(() => {
+    (sue, ann) = knows_all_three()
+    tab = sue.open_tab("/produce/import")
+    tab.type(css("textarea"), "Bananas, 94011, 500")
+    expect tab.is_disabled("Save list")
+    expect tab.is_visible("1 code changes. Cashiers will have to learn it again.")
+    tab.click("Yes, change 1 code")
+    expect tab.is_enabled("Save list")
+    for text in ["Bananas, 1,850", "Bananas, 94011, 500"] {
+      tab.type(css("textarea"), text)
+      expect tab.is_disabled("Save list") and not tab.is_checked("Yes, change 1 code")
+    }
+
+    tab.click("Yes, change 1 code")
+    expect coverage_of(ann) == "100%"
+    tab.click("Save list")
+    expect item_named(sue, "Bananas").code == "94011" and coverage_of(ann) == "50%"
   })
 }
 
