@@ -1,12 +1,15 @@
 // What a pasted list would do to the produce list. The page shows this plan, and the server works
 // it out again before it saves anything.
-import ./item { Details, Listed, max_items, name_key }
+import ./item { Code, Details, Listed, max_items, name_key }
 
 // A row updates the item that has its name. If there's none, `before` is none and it adds one.
 pub data Change { before: Listed?, after: Details }
 
 // `changes` leaves out the rows that match their item already.
 pub data Plan { changes: List<Change> = [], problems: List<Text> = [] }
+
+// A listed item's new code, which the supervisor has to confirm.
+pub data CodeChange { item_id: Text, was: Code, now: Code }
 
 pub spec fn is_same_name(a: Str, b: Str) -> Bool { name_key(a) == name_key(b) }
 

@@ -2,7 +2,7 @@
 import calls { Edit, Seen }
 import unicode
 import server/backend { Staff, Tx, User }
-import ../share/import_plan { Change }
+import ../share/import_plan { Change, CodeChange }
 import ../share/item { Details, ItemName, Listed, max_items, name_key, sort_by_sales }
 import ./meaning
 import ./state { Item, State }
@@ -91,7 +91,16 @@ export mutation import_rows(
   edit tx: Tx,
   seen: Seen<List<Listed>>,
   rows: List<Details>,
+  confirmed: List<CodeChange> = [],
 ) {
+  // No listed item's code changes, unless just that change was confirmed.
+  claim every id: Text {
+    if (old db.items).row(id) is some(was) and db.items.row(id) is some(now) {
+      now.code == was.code
+        or confirmed.has(CodeChange { item_id: id, was: was.code, now: now.code })
+    }
+  }
+
   claim if succeeds {
     has_every_row(rows, old db, db) and changes_only_by(rows, old db, db)
   }
