@@ -11,6 +11,7 @@ The produce list:
 - Only a supervisor or an admin changes an item, a code or a count.
 - No two items have the same code or the same name, so a code rings up one thing and a prompt has one right answer.
 - Nobody's save overwrites a change that they haven't seen. New counts are saved together or not at all.
+- No paste changes a listed item's code without my confirming it.
 - Going down a season's counts with Enter saves exactly the numbers that I typed.
 
 Practice:
@@ -56,5 +57,6 @@ Checks:
 - On New season, Enter selects the next row's count, in the table's order and search, and on to the next page. On the very last row it selects that count again. It never saves from a count or the search box, even with Shift held. If someone else's change replaces the count that the cursor is in, the new one is selected.
 - A season's counts stay on the supervisor's device until they're saved or canceled, and come back when that supervisor next opens the form. An item that's removed while the form is open drops out of it. If one that they'd counted is removed while it's closed, their counts are only listed, to copy.
 - A pasted row updates the item that has its name, or adds one. A paste removes nothing, and one bad row stops all of it.
+- A paste that changes listed items' codes says how many, and can't be saved until a box is ticked. The tick is cleared when an item, its old code or its new code in those changes becomes different, even if the text is then put back. A new count or another order of rows doesn't clear it. After a reload or Back, a paste that had been ticked is only quoted, to copy.
 - A paste's columns are the name, the code and the count, unless its first line is a heading that gives another order. A heading has no digits, one column with the word Name, and another with Code or PLU. Any other first line is read as a row.
 - A pasted `Bananas, 1,850` is the code 1 and a count of 850.

@@ -5,7 +5,7 @@ A drill that teaches cashiers produce codes in order of how often the store sell
 - **Cashiers** get an item's name on a till, and type its code. A wrong one shows what the customer would have been charged for. *My progress* has their coverage, their kept share, and their standing and next check for every item.
 - **Supervisors** enter the produce or paste it from a spreadsheet, and preview a new season's counts before saving them. *Team* has each cashier's coverage, kept share and checks due, and the codes that are most worth teaching.
 
-In a pasted list, commas separate the columns, so `Bananas, 1,850` is read as the code 1 and a count of 850. Check the preview before you save.
+In a pasted list, commas separate the columns, so `Bananas, 1,850` is read as the code 1 and a count of 850. A paste that changes a listed item's code says so, and can't be saved until you confirm it. A new item's code isn't questioned, so check the preview before you save.
 
 ## Starting it
     ADMIN_EMAIL=you@example.com ADMIN_PASSWORD=a-long-password stet run --watch

@@ -59,6 +59,28 @@ pub spec fn has_no_clash(items: [Listed], rows: [Details]) -> Bool {
     }
 }
 
+// Each row that gives a listed item another code has been confirmed.
+pub spec fn are_confirmed(items: [Listed], rows: [Details], confirmed: [CodeChange]) -> Bool {
+  every item in items {
+    every row in rows {
+      if is_same_name(item.name, row.name) and row.code != item.code {
+        confirmed.has(CodeChange { item_id: item.id, was: item.code, now: row.code })
+      }
+    }
+  }
+}
+
+pub fn Change.code_change(self) -> CodeChange? {
+  item = try @before
+  if item.code == @after.code { return none }
+  CodeChange { item_id: item.id, was: item.code, now: @after.code }
+}
+
+// These are in order of id, so that moving a row doesn't make them different ones.
+pub fn Plan.code_changes(self) -> List<CodeChange> {
+  @changes.filter_map(it => it.code_change()).sorted_by(it => it.item_id[..])
+}
+
 pub fn plan(items: [Listed], rows: [Details]) -> Plan {
   claim if result.problems.is_empty() {
     has_each_name_once(rows) and are_changes_for(items, rows, result.changes)

@@ -66,7 +66,17 @@ pub fn Model.update(edit self, serial: Int, details: Details) -> Bool {
 
 pub fn Model.remove(edit self, serial: Int) { @stock.retain(it => it.serial != serial) }
 
-pub fn Model.paste(edit self, rows: [Details]) -> Bool {
+// The items that a paste would give another code, each with that code.
+pub fn Model.recoded_by(self, rows: [Details]) -> List<(Details, Code)> {
+  @stock.flat_map(
+    it => rows
+      .filter(row => is_same_name(row.name, it.details.name) and row.code != it.details.code)
+      .map(row => (it.details, row.code))
+  )
+}
+
+pub fn Model.paste(edit self, rows: [Details], is_confirmed: Bool) -> Bool {
+  if not is_confirmed and not @recoded_by(rows).is_empty() { return false }
   var stock = copy @stock
   for row in rows {
     if rows.count(other => is_same_name(other.name, row.name)) > 1 { return false }

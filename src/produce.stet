@@ -93,14 +93,7 @@ export mutation import_rows(
   rows: List<Details>,
   confirmed: List<CodeChange> = [],
 ) {
-  // No listed item's code changes, unless just that change was confirmed.
-  claim every id: Text {
-    if (old db.items).row(id) is some(was) and db.items.row(id) is some(now) {
-      now.code == was.code
-        or confirmed.has(CodeChange { item_id: id, was: was.code, now: now.code })
-    }
-  }
-
+  claim recodes_only_by(confirmed, old db, db)
   claim if succeeds {
     has_every_row(rows, old db, db) and changes_only_by(rows, old db, db)
   }
@@ -109,11 +102,12 @@ export mutation import_rows(
   claim if fails { identical(db, old db) }
 
   // It's refused if its preview was of another list, and accepted if it's current, has no clash,
-  // and would fit even if every row were new.
+  // is confirmed, and would fit even if every row were new.
   claim if succeeds { is_permutation(seen.value, meaning.todays_list(old db)) }
   claim if by_sales(old db) returns items
       and seen.value == items
       and import_plan.has_no_clash(items, rows)
+      and import_plan.are_confirmed(items, rows, confirmed)
       and items.size + rows.size <= max_items {
     succeeds
   }
@@ -125,16 +119,34 @@ export mutation import_rows(
   )
   plan = import_plan.plan(items, rows)
   if plan.problems.first() is some(problem) { fail calls.invalid(problem) }
-  save_changes(edit db, edit tx, items, rows, plan.changes)
+  agreed = Set.of(confirmed)
+  if not plan.code_changes().all(it => agreed.has(it)) {
+    fail calls.invalid("That list changes codes. Confirm those changes, and then save it.")
+  }
+
+  save_changes(edit db, edit tx, items, rows, plan.changes, confirmed)
 }
 
-fn save_changes(edit db: State, edit tx: Tx, items: [Listed], rows: [Details], changes: [Change]) {
+fn save_changes(
+  edit db: State,
+  edit tx: Tx,
+  items: [Listed],
+  rows: [Details],
+  changes: [Change],
+  confirmed: [CodeChange],
+) {
   proved require every it in items { meaning.listed_as(db, it.id) == some(it) }
   proved require import_plan.has_each_name_once(rows)
   proved require import_plan.are_changes_for(items, rows, changes)
+  proved require every change in changes {
+    if change.code_change() is some(it) { confirmed.has(it) }
+  }
+
   claim has_every_row(rows, old db, db) and changes_only_by(rows, old db, db)
+  claim recodes_only_by(confirmed, old db, db)
 
   for done, change in changes {
+    invariant recodes_only_by(confirmed, old db, db)
     invariant changes_only_by(rows, old db, db)
     invariant every row in rows {
       every i in 0..done {
@@ -219,6 +231,16 @@ spec fn changes_only_by(rows: [Details], before: State, after: State) -> Bool {
   every id: Text {
     after.items.row(id) == before.items.row(id) or any row in rows {
       is_saved_from(row, before.items.row(id), after.items.row(id))
+    }
+  }
+}
+
+// No listed item's code changes, unless just that change was confirmed.
+spec fn recodes_only_by(confirmed: [CodeChange], before: State, after: State) -> Bool {
+  every id: Text {
+    if before.items.row(id) is some(was) and after.items.row(id) is some(now) {
+      now.code == was.code
+        or confirmed.has(CodeChange { item_id: id, was: was.code, now: now.code })
     }
   }
 }

@@ -198,6 +198,7 @@ test "a pasted list adds items, and can swap two items' codes" with scenarios, t
     expect tab.is_visible("1 new, 2 changed, 1 the same")
     expect column(tab, 2) == ["4627", "4048 → 4608", "4608 → 4048"]
     expect column(tab, 3) == ["20", "150 → 900", "50"]
+    tab.click("Yes, change 2 codes")
     tab.click("Save list")
     expect column(tab, 1) == ["Limes", "Bananas", "Avocados", "Garlic", "Kale"]
     expect column(tab, 2) == ["4608", "4011", "4046", "4048", "4627"]
@@ -229,6 +230,7 @@ test "a paste is stopped once if the list has changed since its preview" with sc
     tab.click("Save list")
     expect item_named(sue, "Limes").code == "4305" and column(tab, 2) == ["4305 → 4048"]
     wait(2s)
+    tab.click("Yes, change 1 code")
     tab.click("Save list")
     expect item_named(sue, "Limes").weekly_sales == 900
   })
@@ -285,6 +287,66 @@ test "a paste has to be confirmed again once its code changes are different ones
     expect coverage_of(ann) == "100%"
     tab.click("Save list")
     expect item_named(sue, "Bananas").code == "94011" and coverage_of(ann) == "50%"
+  })
+}
+
+test "a confirmation outlasts a new count, but not someone else's new code"
+    with scenarios, test_tabs {
+  play(() => {
+    sue = open_small_store()
+    tab = sue.open_tab("/produce/import")
+    tab.type(css("textarea"), "Limes, 4305, 300\nBananas, 94011, 5")
+    tab.click("Yes, change 2 codes")
+    for key in ["backspace", "6"] { tab.press_in(css("textarea"), key) }
+    expect column(tab, 3) == ["300", "500 → 6"] and tab.is_enabled("Save list")
+
+    change_item(sue, "Limes", it => { it.code = "4306" })
+    wait(3s)
+    expect column(tab, 2) == ["4306 → 4305", "4011 → 94011"]
+    expect tab.is_disabled("Save list") and not tab.is_checked("Yes, change 2 codes")
+  })
+}
+
+test "a confirmation doesn't come back after a reload or Back" with scenarios, test_tabs {
+  play(() => {
+    tab = open_small_store().open_tab("/produce/import")
+    tab.type(css("textarea"), "Limes, 4305, 300")
+    tab.click("Yes, change 1 code")
+    if each(true, false) {
+      tab.reload()
+    } else {
+      tab.click("Team")
+      tab.back()
+    }
+
+    expect tab.screen().contains("You had typed: “Limes, 4305, 300”")
+    tab.paste(css("textarea"), "Limes, 4305, 300")
+    expect tab.is_disabled("Save list") and not tab.is_checked("Yes, change 1 code")
+  })
+}
+
+test "the server refuses a paste unless each of its code changes is confirmed" with scenarios {
+  play(() => {
+    sue = open_small_store()
+    items = sue.send(Server.produce.list())
+    rows = items[..2].map(it => Details { ..it.details(), code: "9{it.code}" })
+    bananas = CodeChange { item_id: items[0].id, was: "4011", now: "94011" }
+    limes = CodeChange { item_id: items[1].id, was: "4048", now: "94048" }
+    wrong: List<List<CodeChange>> = [
+      [],
+      [bananas],
+      [bananas, CodeChange { ..limes, now: "1" }],
+      [bananas, CodeChange { ..limes, was: "1" }],
+    ]
+
+    for confirmed in wrong {
+      expect sue.send(Server.produce.import_rows(Seen.of(items), rows, confirmed)) fails e
+        and e.message.contains("Confirm")
+    }
+
+    expect sue.send(Server.produce.list()) == items
+    sue.send(Server.produce.import_rows(Seen.of(items), rows, [limes, bananas]))
+    expect sue.send(Server.produce.list()).map(it => it.code) == ["94011", "94048", "4053"]
   })
 }
 

@@ -3,6 +3,7 @@
 import calls { Edit, Seen }
 import random { Rng }
 import server/scenarios { TestClient, checkpoint, kill, move_clock, start }
+import ../share/import_plan { CodeChange }
 import ../share/item { Code, Details, ItemName, WeeklySales }
 import ./account { joined, signed_in }
 import ./drill { Feedback, Prompt, prompt_of }
@@ -92,8 +93,12 @@ fn Day.paste(edit self) {
   }
 
   for _ in 0..@rng.below(3) { rows.push(@any_details()) }
-  call = Server.produce.import_rows(Seen.of(@sue.send(Server.produce.list())), rows)
-  expect is_saved(() => @sue.send(call)) == @model.paste(rows)
+  changes = @model.recoded_by(rows)
+    .map(((it, now)) => CodeChange { item_id: item_named(@sue, it.name).id, was: it.code, now })
+  seen = Seen.of(@sue.send(Server.produce.list()))
+  is_confirmed = @rng.below(4) > 0
+  call = Server.produce.import_rows(seen, rows, if is_confirmed { changes } else { [] })
+  expect is_saved(() => @sue.send(call)) == @model.paste(rows, is_confirmed)
 }
 
 fn Day.save_season(edit self) {

@@ -78,8 +78,11 @@ def check_full_store():
     ]
     timed("the import", lambda: admin.call("produce/import_rows", seen=[], rows=rows))
 
-    # This is the largest request, since it has the whole list twice.
-    admin.call("produce/import_rows", seen=admin.call("produce/list"), rows=rows)
+    # This is the largest request, since it has the whole list twice, and changes every code.
+    items = admin.call("produce/list")
+    rows = [row | {"code": "9" + row["code"][1:]} for row in rows]
+    confirmed = [{"item_id": it["id"], "was": it["code"], "now": row["code"]} for it, row in zip(items, rows)]
+    timed("new codes", lambda: admin.call("produce/import_rows", seen=items, rows=rows, confirmed=confirmed))
 
     cashiers = [hire(admin, number) for number in range(CASHIERS)]
     codes = {row["name"]: row["code"] for row in rows}

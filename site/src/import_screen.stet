@@ -4,7 +4,7 @@ import fields
 import router
 import extra/data_table
 import widgets/toasts
-import ../../share/import_plan { Change }
+import ../../share/import_plan { Change, CodeChange }
 import ../../src/produce
 import ./item_label { ItemLabel }
 import ./layout { SupervisorShell }
@@ -20,10 +20,20 @@ view ImportScreen(common: Bool = false) at "/produce/import" in SupervisorShell 
   live plan = import_plan.plan(@items, @pasted.rows)
   live problems = @pasted.problems + @plan.problems
   live decision = calls.deciding_on(@items)
+  var confirmed: List<CodeChange> = []
+  live code_changes = @plan.code_changes()
+  live is_confirmed = @confirmed == @code_changes
+
+  // A line that's half typed isn't read, and retyping its count shouldn't undo the confirmation.
+  task ask_again {
+    restart on @code_changes, @pasted.problems
+
+    if not @is_confirmed and @pasted.problems.is_empty() { @confirmed.clear() }
+  }
 
   fn save() {
     count = @plan.changes.size
-    await Server.produce.import_rows(@decision.seen, @pasted.rows)
+    await Server.produce.import_rows(@decision.seen, @pasted.rows, @confirmed)
     toasts.show("Saved {count.with_noun("item", "items")}.", kind: :success)
     router.push("/produce")
   }
@@ -57,9 +67,19 @@ view ImportScreen(common: Bool = false) at "/produce/import" in SupervisorShell 
             "If there are headings, call two of them Name and Code."
           </small>
         </label>
+        if not @code_changes.is_empty() and @problems.is_empty() {
+          <CodeWarning
+            count={@code_changes.size}
+            is_confirmed={@is_confirmed}
+            on.confirm={@confirmed = if value { @code_changes } else { [] }}
+          />
+        }
         <footer>
           <button type="button" on.click={router.push("/produce")}>"Cancel"</button>
-          <button class="primary" disabled={@plan.changes.is_empty() or not @problems.is_empty()}>
+          <button
+            class="primary"
+            disabled={@plan.changes.is_empty() or not @problems.is_empty() or not @is_confirmed}
+          >
             "Save list"
           </button>
         </footer>
@@ -73,6 +93,19 @@ view ImportScreen(common: Bool = false) at "/produce/import" in SupervisorShell 
       </div>
     </div>
   </main>
+}
+
+view CodeWarning(count: Int, is_confirmed: Bool, on.confirm: Bool) {
+  <div class="alert warning code-warning">
+    <p role="status">
+      <b>"{count.with_noun("code changes", "codes change")}."</b>
+      " Cashiers will have to learn {if count == 1 { "it" } else { "those" }} again."
+    </p>
+    <label>
+      <input type="checkbox" checked={is_confirmed} on.change={on.confirm(checked)}/>
+      "Yes, change {count.with_noun("code", "codes")}"
+    </label>
+  </div>
 }
 
 view Problems(problems: List<Text>) {
