@@ -1,0 +1,118 @@
+// Names that a cashier couldn't tell apart, or couldn't see.
+import calls { CallError, Edit, Seen }
+import test_tabs { css }
+import server/scenarios { TestClient, anonymous, checkpoint, kill, start, wait }
+import ../share/item { Details, ItemName }
+import ./account { mailed_code, signed_in }
+import ./main { play }
+import ./produce { change_item, column, item_named, open_small_store }
+import ./reset
+import ./progress
+
+fn add(supervisor: TestClient, name: ItemName) {
+  supervisor.send(Server.produce.add(Details { name, code: "4417", weekly_sales: 5 }))
+}
+
+fn rename(supervisor: TestClient, was: Str, name: ItemName) {
+  change_item(supervisor, was, it => { it.name = name })
+}
+
+fn paste(supervisor: TestClient, row: Details) {
+  supervisor.send(Server.produce.import_rows(Seen.of(supervisor.send(Server.produce.list())), [
+    row,
+  ]))
+}
+
+test "straight and curly quotes make the same name" with scenarios {
+  play(() => {
+    sue = open_small_store()
+    pears = Details { name: "D'Anjou pears", code: "4416", weekly_sales: 50 }
+    sue.send(Server.produce.add(pears))
+    sue.send(Server.produce.add(Details { name: `Pumpkins 10"`, code: "4735", weekly_sales: 20 }))
+    twins: List<(ItemName, Text)> = [
+      ("D’Anjou pears", pears.name),
+      ("Pumpkins 10”", `Pumpkins 10"`),
+    ]
+    for (name, listed) in twins {
+      expect add(sue, name) fails e and e.message == "{listed} is already on the list."
+      expect rename(sue, "Limes", name) fails e and e.message == "{listed} is already on the list."
+    }
+
+    paste(sue, Details { ..pears, name: "D’Anjou pears", weekly_sales: 80 })
+    expect item_named(sue, pears.name).weekly_sales == 80
+    expect sue.send(Server.produce.list()).size == 5
+  })
+}
+
+test "a name of only a zero-width space is refused, as a blank one is" with scenarios, test_tabs {
+  play(() => {
+    sue = open_small_store()
+    (items, tab) = (sue.send(Server.produce.list()), sue.open_tab("/produce"))
+    tab.click("Add an item")
+    for (field, text) in [("Name", "\u{200b}"), ("Code", "4417"), ("Sold a week", "5")] {
+      tab.type(field, text)
+    }
+
+    tab.click("Add")
+    expect tab.is_visible("Enter a name of up to 60 characters.")
+    tab.click("Done")
+    tab.click("Paste a list")
+    tab.type(css("textarea"), "\u{200b}, 4417, 5")
+    expect tab.texts(css(".alert li")) == ["Line 1 needs a name of up to 60 characters."]
+
+    expect rename(sue, "Limes", "\u{200b}") fails e and e.kind is :invalid
+    expect paste(sue, Details { name: "\u{200b}", code: "4417", weekly_sales: 5 }) fails e
+      and e.kind is :invalid
+    expect sue.send(Server.produce.list()) == items
+  })
+}
+
+// ## A store that already has such names
+
+// The build of 3a77c35 saved this store. It has D'Anjou pears 4416 (50 a week), D’Anjou pears 4417
+// (30) and an item named only U+200B, 4418 (20). Ann has learned all three, in six answers.
+const state_0: [u8] = embed "old_store/state.0"
+const state_1: [u8] = embed "old_store/state.1"
+const state_end: [u8] = embed "old_store/state.end"
+
+fn play_in_old_store(scene: fn()) {
+  play(
+    files: [("data/state.0", state_0), ("data/state.1", state_1), ("data/state.end", state_end)],
+    scene,
+  )
+}
+
+// A scene can't check a password that was hashed outside it, so they choose theirs again.
+fn returning(name: Str) -> TestClient {
+  since = checkpoint()
+  anonymous().send(Server.reset.send_link("{name}@example.com"))
+  anonymous().send(Server.reset.set_password(mailed_code(name, since), "a-password"))
+  signed_in(name)
+}
+
+fn known_by(cashier: TestClient) -> List<Text> {
+  cashier.send(Server.progress.mine()).items.filter(it => it.standing is :known).map(it => it.name)
+}
+
+test "an old store starts, and its look-alikes can be renamed or removed"
+    with scenarios, test_tabs {
+  play_in_old_store(() => {
+    (admin, ann) = (returning("admin"), returning("ann"))
+    expect known_by(ann) == ["D'Anjou pears", "D’Anjou pears", "\u{200b}"]
+    expect ann.send(Server.progress.mine()).answered == 6
+
+    tab = admin.open_tab("/produce")
+    tab.click(css("tbody tr:nth-child(2) button:first-child"))
+    tab.type("Name", "Red Anjou pears")
+    tab.click("Save")
+    expect known_by(ann) == ["D'Anjou pears", "Red Anjou pears", "\u{200b}"]
+    wait(2s)
+    tab.click(css("tbody tr:nth-child(3) button:last-child"))
+    tab.click(css("dialog button", text: "Remove"))
+    expect column(tab, 1) == ["D'Anjou pears", "Red Anjou pears"]
+
+    kill()
+    start([])
+    expect known_by(ann) == ["D'Anjou pears", "Red Anjou pears"]
+  })
+}

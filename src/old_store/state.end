@@ -1,0 +1,2 @@
+
+3190992342 12712 21 2 4488
