@@ -17,10 +17,12 @@ pub data Model {
 
 // ## The produce list
 
-// The words that a cashier would read. A zero-width space and a soft hyphen aren't drawn.
+// The words that a cashier would read. A zero-width space and a soft hyphen aren't drawn, and
+// a curly quote reads as a straight one.
 fn as_read(name: Str) -> List<Text> {
   drawn = name.replace("\u{200b}", "").replace("\u{ad}", "").replace("\u{a0}", " ")
-  drawn.words().list().map(word => word.lower_ascii())
+  straight = drawn.replace("‘", "'").replace("’", "'").replace("“", `"`).replace("”", `"`)
+  straight.words().list().map(word => word.lower_ascii())
 }
 
 fn is_same_name(a: Str, b: Str) -> Bool { as_read(a) == as_read(b) }
@@ -42,9 +44,10 @@ pub fn Model.by_sales(self) -> List<Stocked> {
   @stock.sorted_by(it => (-it.details.weekly_sales, it.details.name.lower_ascii()))
 }
 
-// Returns false, and changes nothing, if two items would share a name or a code.
+// Returns false, and changes nothing, if two items would share a name or a code, or one would have
+// no name to read.
 fn Model.restock(edit self, take stock: List<Stocked>) -> Bool {
-  if has_clash(stock) { return false }
+  if has_clash(stock) or stock.any(it => as_read(it.details.name).is_empty()) { return false }
   @stock = stock
   true
 }

@@ -2,7 +2,7 @@
 import calls { CallError, Edit, Seen }
 import test_tabs { css }
 import server/scenarios { TestClient, anonymous, checkpoint, kill, start, wait }
-import ../share/item { Details, ItemName }
+import ../share/item { Details, ItemName, name_key }
 import ./account { mailed_code, signed_in }
 import ./main { play }
 import ./produce { change_item, column, item_named, open_small_store }
@@ -64,6 +64,47 @@ test "a name of only a zero-width space is refused, as a blank one is" with scen
     expect paste(sue, Details { name: "\u{200b}", code: "4417", weekly_sales: 5 }) fails e
       and e.kind is :invalid
     expect sue.send(Server.produce.list()) == items
+  })
+}
+
+// Each list has ways to write one thing. The first are the ways to write nothing.
+const spellings: List<List<Text>> = [
+  ["\u{200b}", "\u{ad}", "\u{feff}", "\u{2060}", "\u{200d}", "\u{200e}", "\u{3164}", "\u{fe0f}"],
+  ["'", "‘", "’"],
+  [`"`, "“", "”"],
+  ["a", "A"],
+]
+
+// These draw nothing either.
+const blanks: List<Text> = [" ", "\t", "\u{a0}", "\u{3000}", "\u{2800}", "\u{1}", "\u{7f}"]
+
+data Piece { thing: Int, first: u8, second: u8 } where 0 <= thing < 4
+type Pieces = List<Piece> where it.size <= 8
+
+fn spelled(pieces: [Piece], choice: fn(Piece) -> Int) -> Text {
+  parts = pieces.map(it => spellings[it.thing][choice(it) % spellings[it.thing].size])
+  "Pears {parts.join("")}"
+}
+
+// The forms, the paste and the store's index all go by this key.
+test "however a name is spelled, it has one key" (pieces: Pieces) {
+  expect name_key(spelled(pieces, it => it.first)) == name_key(spelled(pieces, it => it.second))
+}
+
+type Picks = List<u8> where it.size <= 8
+
+test "a name is saved only if something in it can be seen" (picks: Picks) with scenarios {
+  play(() => {
+    (sue, unseen) = (open_small_store(), spellings[0] + blanks)
+    text = picks.map(it => unseen[it % unseen.size]).join("")
+    if ItemName.of(text) is some(name) {
+      expect add(sue, name) fails e and e.kind is :invalid
+      expect rename(sue, "Limes", name) fails e and e.kind is :invalid
+      expect paste(sue, Details { name, code: "4417", weekly_sales: 5 }) fails e
+        and e.kind is :invalid
+    }
+
+    add(sue, ItemName.of("{text}{each("梨", "🍐")}") else never)
   })
 }
 

@@ -19,6 +19,8 @@ import ./team
 const names: List<ItemName> = [
   "Bananas", " bananas", "Avocados", "LIMES", "Garlic", "figs ", "Kale",
   "Red yams", "red  yams", "Red\u{a0}yams", "Red\tyams", "\u{200b}Red y\u{ad}ams", "Redyams",
+  "D'Anjou", "D’Anjou", "d‘anjou", `"Cuties"`, "“Cuties”", "'Cuties'", "\u{200b}",
+  "\u{ad} \u{200b}",
 ]
 
 const codes: List<Code> = ["4011", "04011", "4046", "4048", "4608", "4266", "4627", "1", "2", "3"]
