@@ -9,7 +9,8 @@ Who may do what:
 
 The produce list:
 - Only a supervisor or an admin changes an item, a code or a count.
-- No two items have the same code or the same name, so a code rings up one thing and a prompt has one right answer.
+- No two items have the same code, and no item is given another's name or one that can't be seen. So a code rings up one thing, and a prompt has one right answer.
+- A store that has already saved such names still starts, with every item and answer, and a supervisor can rename or remove them.
 - Nobody's save overwrites a change that they haven't seen. New counts are saved together or not at all.
 - No paste changes a listed item's code without my confirming it.
 - Going down a season's counts with Enter saves exactly the numbers that I typed.
@@ -32,7 +33,8 @@ Checks:
 - Time alone never raises my kept share, changes my coverage, or costs me an answer.
 
 ## Other rules that a user would notice
-- A code is 1 to 8 digits, and 0411 isn't 411. A name is up to 60 characters, and case, extra spaces and invisible characters don't tell two items apart. A count is from 0 to 1,000,000, and the list holds up to 2,000 items.
+- A code is 1 to 8 digits, and 0411 isn't 411. A name is up to 60 characters, and can't be only spaces and invisible characters. Case, extra spaces, invisible characters, and whether an apostrophe or a double quote is straight or curly don't tell two items apart. A count is from 0 to 1,000,000, and the list holds up to 2,000 items.
+- If an old store has two items with one name, each can keep it through a new code or count, but a pasted row with that name is refused until one is renamed or removed. An item with an invisible name can be counted on New season, but an edit has to give it a name.
 - A percentage is rounded down to a tenth. With no sales at all, there's no coverage to show.
 - Items that sell equally well are taught in order of name. One with a count of 0 adds nothing to coverage. It's taught last, or while the last ones that sell sit out.
 - An item sits out two prompts after it's asked, if there are other unknown or due ones to ask. With two left, they take turns, and the last one may be asked straight after its code is shown.

@@ -7,6 +7,8 @@ A drill that teaches cashiers produce codes in order of how often the store sell
 
 In a pasted list, commas separate the columns, so `Bananas, 1,850` is read as the code 1 and a count of 850. A paste that changes a listed item's code says so, and can't be saved until you confirm it. A new item's code isn't questioned, so check the preview before you save.
 
+Two names count as the same if they differ only in case, extra spaces, invisible characters, or straight and curly apostrophes or double quotes. Other look-alikes aren't caught, such as a Cyrillic `а` for a Latin `a`, or a dash for a hyphen. A store that has already saved two names that count as the same, or one that can't be seen, still starts. Rename or remove those items under *Produce*.
+
 ## Starting it
     ADMIN_EMAIL=you@example.com ADMIN_PASSWORD=a-long-password stet run --watch
 

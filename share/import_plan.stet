@@ -1,6 +1,6 @@
 // What a pasted list would do to the produce list. The page shows this plan, and the server works
 // it out again before it saves anything.
-import ./item { Code, Details, Listed, max_items, name_key }
+import ./item { Code, Details, Listed, is_visible, max_items, name_key }
 
 // A row updates the item that has its name. If there's none, `before` is none and it adds one.
 pub data Change { before: Listed?, after: Details }
@@ -46,13 +46,22 @@ pub spec fn are_changes_for(items: [Listed], rows: [Details], changes: [Change])
     }
 }
 
+// Each row's name can be seen, and isn't one that two of an old store's items share.
+pub spec fn has_clear_names(items: [Listed], rows: [Details]) -> Bool {
+  every row in rows {
+    is_visible(row.name) and every i in 0..items.size {
+      every j in 0..i {
+        not (is_same_name(items[i].name, row.name) and is_same_name(items[j].name, row.name))
+      }
+    }
+  }
+}
+
 // No two rows share a name or a code, and no row takes the code of an item that isn't pasted.
 pub spec fn has_no_clash(items: [Listed], rows: [Details]) -> Bool {
   has_each_name_once(rows)
     and rows.all_distinct(row => row.code)
-    and (every a in items {
-      every b in items { a == b or a.code != b.code }
-    })
+    and items.all_distinct(item => item.code)
     and every item in items {
       (every row in rows { row.code != item.code })
         or any row in rows { is_same_name(item.name, row.name) }
@@ -83,52 +92,95 @@ pub fn Plan.code_changes(self) -> List<CodeChange> {
 
 pub fn plan(items: [Listed], rows: [Details]) -> Plan {
   claim if result.problems.is_empty() {
-    has_each_name_once(rows) and are_changes_for(items, rows, result.changes)
+    has_clear_names(items, rows)
+      and has_each_name_once(rows)
+      and are_changes_for(items, rows, result.changes)
   }
 
-  claim if has_no_clash(items, rows) and items.size + rows.size <= max_items {
+  claim if has_clear_names(items, rows)
+      and has_no_clash(items, rows)
+      and items.size + rows.size <= max_items {
     result.problems.is_empty()
   }
 
-  var unnamed = Map.of(items, it => (name_key(it.name), copy it))
-  var names = Set<Text>(), planned = Plan {}
-  for done, row in rows {
-    invariant every key, it in unnamed { items.has(it) and key == name_key(it.name) }
-    invariant every it in items {
-      unnamed.has(name_key(it.name)) or names.has(name_key(it.name))
+  keyed = items.map(it => (name_key(it.name), copy it))
+  var named = Map<Text, Listed>(), shared = Set<Text>()
+  for done, (key, it) in keyed {
+    invariant every k, found in named { items.has(found) and k == name_key(found.name) }
+    invariant every k: Text {
+      named.has(k) == any i in 0..done { k == name_key(items[i].name) }
     }
 
+    invariant every k: Text {
+      shared.has(k) == any i in 0..done {
+        any j in 0..i {
+          k == name_key(items[i].name) and k == name_key(items[j].name)
+        }
+      }
+    }
+
+    if named.has(key) { shared.add(key) }
+    named[key] = it
+  }
+
+  var names = Set<Text>(), planned = Plan {}
+  for done, row in rows {
     invariant every i in 0..done { names.has(name_key(rows[i].name)) }
-    invariant unnamed.size <= items.size
     invariant every key in names {
       any i in 0..done { key == name_key(rows[i].name) }
     }
 
-    invariant every i in 0..done { not unnamed.has(name_key(rows[i].name)) }
-    invariant if has_each_name_once(rows) { planned.problems.is_empty() }
+    invariant if has_clear_names(items, rows) and has_each_name_once(rows) {
+      planned.problems.is_empty()
+    }
+
+    invariant if planned.problems.is_empty() { has_clear_names(items, rows[..done]) }
     invariant if planned.problems.is_empty() { has_each_name_once(rows[..done]) }
     invariant if planned.problems.is_empty() {
       are_changes_for(items, rows[..done], planned.changes)
     }
 
     row_key = name_key(row.name)
+    if not is_visible(row.name) {
+      planned.problems.push("The row with the code {row.code} needs a name.")
+    }
+
     if names.has(row_key) { planned.problems.push("{row.name} is listed twice.") }
+    if shared.has(row_key) {
+      planned.problems.push(
+        "{row.name} is the name of more than one item. Rename or remove one first."
+      )
+    }
+
     names.add(row_key)
 
-    before = unnamed.swap_remove(row_key)
+    before = copy named.get(row_key)
     after = Details { ..row, name: before?.name else row.name }
     if before?.details() != after { planned.changes.push(Change { before, after }) }
   }
 
   // It's the list afterward that matters, so two items can swap their codes.
-  afterward = unnamed.values().map(it => it.details()) + rows
+  var unnamed = List<Details>()
+  for done, (key, it) in keyed {
+    invariant unnamed.size <= done
+    invariant every other in unnamed {
+      any i in 0..done {
+        other.code == items[i].code and not names.has(name_key(items[i].name))
+      }
+    }
+
+    invariant if items.all_distinct(item => item.code) { unnamed.all_distinct(item => item.code) }
+
+    if not names.has(key) { unnamed.push(it.details()) }
+  }
+
   prove if has_no_clash(items, rows) {
-    every it in unnamed.values() {
+    every it in unnamed {
       every row in rows { row.code != it.code }
     }
   }
 
-  prove if has_no_clash(items, rows) { unnamed.values().all_distinct(it => it.code) }
+  afterward = unnamed + rows
   prove if has_no_clash(items, rows) { afterward.all_distinct(it => it.code) }
   planned.problems.append(code_clashes(afterward))
   if afterward.size > max_items {

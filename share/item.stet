@@ -8,6 +8,7 @@ pub const max_code_size = 8
 // Every screen works with the whole list. There are about 1,500 standard produce codes in all.
 pub const max_items = 2_000
 
+// A saved name may be invisible, so a new one also has to pass `is_visible`.
 pub type ItemName = Text
   where not unicode.trim(it).is_empty() and it.char_count() <= 60,
     "Enter a name of up to 60 characters."
@@ -32,10 +33,23 @@ pub fn Listed.details(self) -> Details {
 }
 
 // Names with the same key are one item's. A page draws a run of spaces as one, and doesn't draw
-// some characters at all, so a cashier couldn't tell such names apart.
+// some characters at all, and a curly quote passes for a straight one, so a cashier couldn't tell
+// such names apart.
 pub fn name_key(name: Str) -> Text {
   drawn = unicode.split_where(name, unicode.is_default_ignorable).join("")
-  unicode.name_key(unicode.words(drawn).join(" "))
+  straight = drawn.replace("‘", "'").replace("’", "'").replace("“", `"`).replace("”", `"`)
+  unicode.name_key(unicode.words(straight).join(" "))
+}
+
+pub fn is_visible(name: Str) -> Bool { not unicode.trim_where(name, draws_nothing).is_empty() }
+
+const blank_braille: Char = '\u{2800}'
+
+fn draws_nothing(c: Char) -> Bool {
+  unicode.is_default_ignorable(c)
+    or c == blank_braille
+    or unicode.category(c) is :space_separator | :line_separator | :paragraph_separator | :control
+      | :format
 }
 
 // The best seller comes first, and items that sell equally well are in order of name.

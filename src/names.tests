@@ -2,11 +2,12 @@
 import calls { CallError, Edit, Seen }
 import test_tabs { css }
 import server/scenarios { TestClient, anonymous, checkpoint, kill, start, wait }
-import ../share/item { Details, ItemName, name_key }
+import ../share/item { Code, Details, ItemName, name_key }
 import ./account { mailed_code, signed_in }
 import ./main { play }
 import ./produce { change_item, column, item_named, open_small_store }
 import ./reset
+import ./season { Count, Counts }
 import ./progress
 
 fn add(supervisor: TestClient, name: ItemName) {
@@ -155,5 +156,30 @@ test "an old store starts, and its look-alikes can be renamed or removed"
     kill()
     start([])
     expect known_by(ann) == ["D'Anjou pears", "Red Anjou pears"]
+  })
+}
+
+test "an old store's look-alikes don't stop other changes, and a paste never guesses between them"
+    with scenarios {
+  play_in_old_store(() => {
+    admin = returning("admin")
+    change_item(admin, "D’Anjou pears", it => { it.weekly_sales = 31 })
+    counts = admin.send(Server.season.counts())
+    lines = counts.lines.map(it => Count { ..it, weekly_sales: it.weekly_sales + 100 })
+    _ = admin.send(Server.season.save(Edit.of(counts, Counts { ..counts, lines })))
+    paste(admin, Details { name: "Kale", code: "4627", weekly_sales: 1 })
+
+    (name, code) = each(("D'Anjou pears", "4416"), ("D’Anjou pears", "4417"))
+    row = Details {
+      name: ItemName.of(name) else never,
+      code: Code.of(code) else never,
+      weekly_sales: 9,
+    }
+
+    expect paste(admin, row) fails e and e.message.contains("more than one item")
+    expect paste(admin, Details { ..row, name: "Figs" }) fails e
+      and e.message == "{name} and Figs would both have the code {code}."
+    expect rename(admin, "Kale", row.name) fails e and e.message.contains("already on the list")
+    expect admin.send(Server.produce.list()).map(it => it.weekly_sales) == [150, 131, 120, 1]
   })
 }

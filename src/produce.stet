@@ -3,7 +3,7 @@ import calls { Edit, Seen }
 import unicode
 import server/backend { Staff, Tx, User }
 import ../share/import_plan { Change, CodeChange }
-import ../share/item { Details, ItemName, Listed, max_items, name_key, sort_by_sales }
+import ../share/item { Details, ItemName, Listed, is_visible, max_items, name_key, sort_by_sales }
 import ./meaning
 import ./state { Item, State }
 
@@ -36,6 +36,7 @@ export query list(_user: User, db: State) -> List<Listed> {
 export mutation add(_: Staff, edit db: State, edit tx: Tx, details: Details) {
   claim succeeds
     == ((old db.items).size() < max_items
+      and is_visible(details.name)
       and every id: Text { not clashes_at(old db, id, details) })
   claim if succeeds {
     any id: Text {
@@ -54,11 +55,14 @@ export mutation add(_: Staff, edit db: State, edit tx: Tx, details: Details) {
 }
 
 export mutation update(_: Staff, edit db: State, id: Text, change: Edit<Details>) -> Details {
-  // An edit is saved, as it was entered, exactly when it isn't stale and clashes with no other
-  // item. `over` returns only for the value that the form began from.
+  // An edit is saved, as it was entered, exactly when it isn't stale, its name can be seen, and it
+  // clashes with no other item. `over` returns only for the value that the form began from.
   claim every seen: Details {
     if change.over(seen) returns entered {
-      succeeds == (is_current(old db, id, seen) and not clashes_with_another(old db, id, entered))
+      succeeds
+          == (is_current(old db, id, seen)
+            and is_visible(entered.name)
+            and not clashes_with_another(old db, id, entered))
         and (fails or is_saved_as(entered, db.items.row(id)))
     }
   }
@@ -98,14 +102,16 @@ export mutation import_rows(
     has_every_row(rows, old db, db) and changes_only_by(rows, old db, db)
   }
 
+  claim if succeeds { rows.all(row => is_visible(row.name)) }
   claim identical(db.answers, old db.answers)
   claim if fails { identical(db, old db) }
 
-  // It's refused if its preview was of another list, and accepted if it's current, has no clash,
-  // is confirmed, and would fit even if every row were new.
+  // It's refused if its preview was of another list, and accepted if it's current, has clear
+  // names and no clash, is confirmed, and would fit even if every row were new.
   claim if succeeds { is_permutation(seen.value, meaning.todays_list(old db)) }
   claim if by_sales(old db) returns items
       and seen.value == items
+      and import_plan.has_clear_names(items, rows)
       and import_plan.has_no_clash(items, rows)
       and import_plan.are_confirmed(items, rows, confirmed)
       and items.size + rows.size <= max_items {
@@ -168,15 +174,33 @@ fn save_changes(
   }
 }
 
-// Returns the item to save under this id. The indexes would refuse a clash too, but couldn't say
+// Returns the item to save under this id. The store would refuse a clash too, but couldn't say
 // which item it's with.
 fn checked_item(db: State, id: Str, details: Details) -> Item {
-  claim fails == clashes_with_another(db, id, details)
+  claim succeeds == (is_visible(details.name) and not clashes_with_another(db, id, details))
   claim if succeeds { is_saved_as(details, result) }
 
+  if not is_visible(details.name) {
+    fail calls.invalid("Enter a name of up to 60 characters.", field: "name")
+  }
+
   item = to_item(details)
-  if db.items.find(it => it.name, name_key(item.name)) is some((other_id, other))
-      and other_id != id {
+  namesakes = db.items.all_with_key(it => it.name, name_key(item.name)).to_list()
+  prove every other: Text {
+    if db.items.row(other) is some(saved) and import_plan.is_same_name(saved.name, item.name) {
+      db.items.rows_with(it => it.name, name_key(item.name)).has(other)
+    }
+  }
+
+  prove every other: Text {
+    if db.items.row(other) is some(saved) and import_plan.is_same_name(saved.name, item.name) {
+      any row in namesakes { row.0 == other }
+    }
+  }
+
+  if db.items.get(id)?.name != item.name
+      and namesakes.first_where(it => it.0 != id) is some((other_id, other)) {
+    prove other_id != id and clashes_at(db, other_id, details)
     fail calls.invalid("{other.name} is already on the list.", field: "name")
   }
 
@@ -214,8 +238,17 @@ spec fn clashes_at(db: State, id: Str, details: Details) -> Bool {
       or import_plan.is_same_name(saved.name, unicode.trim(details.name)))
 }
 
+// An item may keep the name that it has, even in an old store where another shares it.
 spec fn clashes_with_another(db: State, id: Str, details: Details) -> Bool {
-  any other: Text { other != id and clashes_at(db, other, details) }
+  keeps_its_name = db.items.row(id) is some(saved) and saved.name == unicode.trim(details.name)
+  any other: Text {
+    other != id
+      and if keeps_its_name {
+        db.items.row(other)?.code == details.code
+      } else {
+        clashes_at(db, other, details)
+      }
+  }
 }
 
 spec fn has_every_row(rows: [Details], before: State, after: State) -> Bool {

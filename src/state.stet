@@ -4,7 +4,7 @@ import server/members
 import server/private_rows { Private }
 import server/saved_state
 import server/store
-import ../share/item { Code, ItemName, WeeklySales, name_key }
+import ../share/item { Code, ItemName, WeeklySales, is_visible, name_key }
 import ./learning { Outcome }
 import ./roles { Role }
 
@@ -15,11 +15,12 @@ pub type UserName = Text
 pub data Item { name: ItemName, code: Code, weekly_sales: WeeklySales }
 pub data ItemIndexes { code: store.Index<Text>, name: store.Index<Text> }
 
-// A code has to ring up one thing, and a prompt has to have one right answer.
+// A code has to ring up one thing. An old store may have two items with one name, and still has to
+// start, so `State.rules` keeps new names apart.
 pub ItemIndexes is store.Indexes<Text, Item> {
   fn add_keys(edit self, _id: Text, item: Item) {
     @code.add_unique(item.code)
-    @name.add_unique(name_key(item.name))
+    @name.add(name_key(item.name))
   }
 }
 
@@ -100,6 +101,14 @@ pub State is saved_state.Stored {
     kept_items =
       tx.keeps_rule("only a supervisor can change the produce list", same_items or is_supervisor)
     proved require kept_items
+
+    // A prompt has to be readable, and have one right answer.
+    has_own_name = items.all_new_values(
+      before.items,
+      item => item.name,
+      name => is_visible(name) and items.count_by(it => it.name, name_key(name)) == 1,
+    )
+    tx.guard_rule("an item's new name can be seen, and is no other item's", has_own_name)
 
     answers_stand = answers.all_old_rows(before.answers, _ => false)
     kept_answers = tx.keeps_rule("an answer is never changed or removed", answers_stand)

@@ -43,6 +43,19 @@ test "only a supervisor can change the produce list" {
   expect is_allowed("ann", role, db => { db.season = "Winter" }) == may
 }
 
+test "an item's new name can be seen, and is no other item's" {
+  names: List<(ItemName, Bool)> = [("Limes", true), ("BANANAS", false), ("\u{200b}", false)]
+  for (name, may) in names {
+    other = Item { name, code: "4048", weekly_sales: 50 }
+    expect is_allowed("sue", :supervisor, db => db.items.put("other", other)) == may
+  }
+
+  expect not is_allowed("sue", :supervisor, db => db.items.put("bananas", Item {
+    ..bananas,
+    name: "\u{200b}",
+  }))
+}
+
 test "an answer is never changed or removed" {
   (user_id, role) = each(("ann", Role.cashier), ("sue", Role.admin))
   expect not is_allowed(user_id, role, db => db.answers.put(("ann", 1), answer_by("ann", "4011")))

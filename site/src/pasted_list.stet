@@ -1,7 +1,7 @@
 // Reads the rows that a supervisor pastes from a spreadsheet, or types with commas between them.
 import csv
 import unicode
-import ../../share/item { Code, Details, ItemName, WeeklySales }
+import ../../share/item { Code, Details, ItemName, WeeklySales, is_visible }
 
 pub data Pasted { rows: List<Details> = [], problems: List<Text> = [] }
 
@@ -57,7 +57,7 @@ fn has_any_word(cell: Str, words: [Str]) -> Bool {
 fn read_row(line: Str, columns: Columns) -> Details {
   cells = cells_of(line)
   Details {
-    name: ItemName.of(cells[columns.name])
+    name: read_name(cells[columns.name])
       else fail BadRow { reason: "needs a name of up to 60 characters" },
     code: Code.of(cells[columns.code]) else fail BadRow { reason: "needs a code of 1 to 8 digits" },
     weekly_sales: read_count(cells[columns.count])
@@ -87,6 +87,10 @@ fn cells_of(line: Str) -> [Text; 3] {
   }
 
   fail BadRow { reason }
+}
+
+fn read_name(cell: Str) -> ItemName? {
+  if is_visible(cell) { ItemName.of(Text(cell)) } else { none }
 }
 
 // A spreadsheet may write 1200 as 1,200. Any other comma could be a decimal one, so it's refused.
