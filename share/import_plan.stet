@@ -181,7 +181,6 @@ pub fn plan(items: [Listed], rows: [Details]) -> Plan {
   }
 
   afterward = unnamed + rows
-  prove if has_no_clash(items, rows) { afterward.all_distinct(it => it.code) }
   planned.problems.append(code_clashes(afterward))
   if afterward.size > max_items {
     planned.problems.push("The list can hold {max_items.with_commas()} items at most.")

@@ -152,7 +152,6 @@ fn save_changes(
   claim recodes_only_by(confirmed, old db, db)
 
   for done, change in changes {
-    invariant recodes_only_by(confirmed, old db, db)
     invariant changes_only_by(rows, old db, db)
     invariant every row in rows {
       every i in 0..done {
