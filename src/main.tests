@@ -4,8 +4,11 @@ import ./account { joined }      // so that stet eval has it
 import ./drill { type_codes }    // so that stet eval has it
 import ./produce { open_store }  // so that stet eval has it
 
-// Starts the server and runs a scene. Put any settings that the server needs here, as in "LIMIT=5".
-pub fn play(files: [(Str, [u8])] = [], scene: fn()) {
+// Starts the server and runs a scene.
+pub fn play(scene: fn()) { play_on_files([], scene) }
+
+// The disk starts with these files. Put any settings that the server needs here, as in "LIMIT=5".
+pub fn play_on_files(files: [(Str, [u8])], scene: fn()) {
   settings: [Str] = [
     "ADMIN_EMAIL=admin@example.com",
     "ADMIN_PASSWORD=a-password",

@@ -4,7 +4,7 @@ import test_tabs { css }
 import server/scenarios { TestClient, anonymous, checkpoint, kill, start, wait }
 import ../share/item { Code, Details, ItemName, name_key }
 import ./account { mailed_code, signed_in }
-import ./main { play }
+import ./main { play, play_on_files }
 import ./produce { change_item, column, item_named, open_small_store }
 import ./reset
 import ./season { Count, Counts }
@@ -118,8 +118,8 @@ const state_1: [u8] = embed "old_store/state.1"
 const state_end: [u8] = embed "old_store/state.end"
 
 fn play_in_old_store(scene: fn()) {
-  play(
-    files: [("data/state.0", state_0), ("data/state.1", state_1), ("data/state.end", state_end)],
+  play_on_files(
+    [("data/state.0", state_0), ("data/state.1", state_1), ("data/state.end", state_end)],
     scene,
   )
 }
