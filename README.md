@@ -18,9 +18,9 @@ The server also starts with no settings, but nobody can sign in until there's an
 
 ## What's proved, and what's tested
 The proofs are about the server: what it saves, and what it sends to the screens. They trust the store and the sign-in library, and say nothing of a call that panics. These gaps apply to every rule below, and are only tested:
-- **The screens.** That covers the figures, dates and words that they draw, and that a form keeps and sends what was typed in it. Only two of their helpers are proved, which round a percentage down and work out a paste's changes.
+- **The screens.** That covers the figures, dates and words that they draw, that a form keeps and sends what was typed in it, where Enter goes on New season, that a prompt stays on the till, and that a second press on "Next item" does nothing. Only two of their helpers are proved, which round a percentage down and work out a paste's changes.
 - **Accidents and races:** lost replies, two tabs, calls that arrive together, crashes and restarts, and that a season or a paste is saved whole through them.
-- **Which names count as the same,** such as two that differ only in their spaces.
+- **Which names count as the same or as invisible,** and that an old store with such names starts.
 
 | Proved | Only tested |
 |-|-|
@@ -33,16 +33,17 @@ The proofs are about the server: what it saves, and what it sends to the screens
 | **A check is passed** exactly when the answer is right and the check has fallen due. An item with a count of 0 is never due, but can pass in review | |
 | **One answer passes one check at most.** A check that's taken early isn't due again when its old wait ends, unless the clock is set back | |
 | **The best seller that's unknown or due is asked first,** though the last two that were asked sit out if there's another. With nothing unknown or due, the item that has waited longest is reviewed | That ties go by name, and the lists of what to learn and of the last answers |
-| **Only the next prompt can be answered,** and it still counts however long the cashier takes, unless the list changes meanwhile. The answer is saved as it was sent, with the server's time. A cashier who forges a prompt can put off their own checks | |
+| **Only the next prompt can be answered,** and it still counts however long the cashier takes, unless the list changes meanwhile. The answer is saved as it was sent, against the item that its prompt names, with the server's time. A cashier who forges a prompt can put off their own checks | |
 | **A wrong code** is put down to the item that has it today, if there is one | |
 | **A prompt counts once.** Submitting it again changes nothing, and reports the first answer. Nobody can change or remove an answer, or answer for someone else | |
 | **Answers are private** to their cashier, supervisors and admins. Nothing that a cashier is sent when they practice or ask for progress depends on anyone else's answers | That no other call tells a cashier about another's practice or email address. Whether a reply's speed gives anything away isn't even tested |
 | **Only a supervisor or an admin changes the list** or its counts | Who may sign in, invite, disable, give roles or open Team |
-| **Adding, editing or removing an item** saves what the form sent, and changes no other item. It's refused just when the item has changed since it was shown, a name or a code is taken, or the list is full. An item that has gone can't be edited, and removing it does nothing | What a refusal says |
+| **Adding, editing or removing an item** saves what the form sent, and changes no other item. It's refused just when the item has changed since it was shown, its name can't be seen, its new name or its code is taken, or the list is full. An item that has gone can't be edited, and removing it does nothing | What a refusal says |
 | **A season's save** leaves exactly the counts that its form sent, and changes no item's name or code and no answer. It's refused just when the form is out of date, or doesn't list today's items | Its preview |
-| **A paste** saves each row's code and count under its name, and changes or removes no other item. It's refused if the list has changed since its preview. Otherwise it's accepted if nothing clashes, and the items and the rows together come to 2,000 or fewer | Reading the pasted text into rows, and what happens to a paste that clashes or comes to more than that |
+| **A paste** saves each row's code and count under its name, and changes or removes no other item. It's refused if the list has changed since its preview, or a name can't be seen. Otherwise it's accepted if nothing clashes, no row could mean two items, its code changes are confirmed, and the items and the rows together come to 2,000 or fewer | Reading the pasted text into rows, and what happens to a paste that clashes or comes to more than that |
+| **A paste changes a listed item's code** only if it was sent with a confirmation of that item, its old code and its new one | The warning and its count, and that the page only sends a confirmation that the supervisor gave for those changes |
 
-Two rules are checked on every change, and not proved: no two items share a code or a name, and a cashier can't set anyone else's name. The proofs of who may change the list and the answers cover any mutation that's added later. The others cover today's exports, so a new export needs its own.
+Three rules are checked on every change, and not proved: no two items share a code, an item's new name can be seen and is no other item's, and a cashier can't set anyone else's name. The proofs of who may change the list and the answers cover any mutation that's added later. The others cover today's exports, so a new export needs its own.
 
 Most of the figures that are only tested are compared with a plain model, in src/model.tests, over random days of practice, edits, pastes and new seasons, with gaps of an hour to 60 days. REVIEWS.md has what reviewers tried, and the bugs that they found.
 
@@ -52,7 +53,7 @@ Most of the figures that are only tested are compared with a plain model, in src
 Waits aren't saved, but worked out from the answers, so a screen takes longer as they grow. slow/long_history.py, which the gate doesn't run, times 30 cashiers with 10,000 answers each on 300 items. Team then takes about 0.15 s, and a prompt and its answer about 15 ms.
 
 ## Reading the code
-Start with NOTES.md, which has the rules, and src/learning.stet, which has the drill's logic, with the waits in src/checks.stet. src/state.stet has the saved data, and src/access.stet says who may see whose results. src/meaning.stet defines the rules' words for the claims, src/privacy.stet proves that results are private, src/harms.stet that checks do no harm, and src/proofs/ has lemmas. The other files in src/ export what the screens in site/src/ call, and both sides use share/. After changing a saved type, run `stet accept`. Commit what `stet prove` saves in proofs/.
+Start with NOTES.md, which has the rules, and src/learning.stet, which has the drill's logic, with the waits in src/checks.stet. src/state.stet has the saved data, and src/access.stet says who may see whose results. src/meaning.stet defines the rules' words for the claims, src/privacy.stet proves that results are private, src/harms.stet that checks do no harm, and src/proofs/ has lemmas. The other files in src/ export what the screens in site/src/ call, and both sides use share/. src/old_store/ is a small store that an earlier build saved, for src/names.tests. After changing a saved type, run `stet accept`. Commit what `stet prove` saves in proofs/.
 
 Every table is an extra/data_table. These parts of Stet were left:
 - The data table's `grid`, for a season's counts. Its cells open by a key or a double click, and plain fields suit a phone better. *Paste a list* takes a spreadsheet's rows.
